@@ -1,0 +1,146 @@
+// Finds weekly and monthly habits in the days on which a caller called, and counts missed visits.
+//
+// A habit can only delay a verdict, so where the evidence is unclear this errs toward finding one.
+import time
+import ./watch { Day, WatchedDays }
+
+pub type Weekday = Int where 1 <= it <= 7  // 1 is Monday.
+
+// A monthly visit is due on the month's last day, if the month is too short for its own.
+pub type Habit = weekly(Weekday) | monthly(time.Day)
+
+// How many days early or late a visit may be. That allows for a job that runs near midnight, or on
+// the last working day or the first Monday of the month.
+pub fn Habit.slack(self) -> Int {
+  match self {
+    :weekly(_) => 1
+    :monthly(_) => 3
+  }
+}
+
+// How many visits in a row make a habit.
+fn Habit.shortest_streak(self) -> Int {
+  match self {
+    :weekly(_) => 3
+    :monthly(_) => 2
+  }
+}
+
+pub fn Habit.is_due(self, day: Day) -> Bool {
+  date = time.Date.from_day_number(day)
+  match self {
+    :weekly(weekday) => date.weekday() == weekday
+    :monthly(day_of_month) => date.with_day(day_of_month) == date
+  }
+}
+
+// Whether a visit was due on `day`, and the retirer would have seen it, even early or late.
+fn Habit.was_watched_for(self, day: Day, watched: WatchedDays) -> Bool {
+  @is_due(day) and watched.covers(day - @slack(), day + @slack())
+}
+
+// The visits that have been missed since the caller last called.
+pub fn Habit.missed_since(self, last_call: Day, watched: WatchedDays) -> Int {
+  watched.days.count(day => day - @slack() > last_call and @was_watched_for(day, watched))
+}
+
+// A caller may have several habits, such as one for each working day and one for the month's end.
+pub fn learn(visits: Set<Day>, watched: WatchedDays) -> List<Habit> {
+  var weekly = List<Habit>(), monthly = List<Habit>()
+  for weekday in 1..=7 { weekly.push(:weekly(weekday)) }
+  for day_of_month in 1..=31 { monthly.push(:monthly(day_of_month)) }
+
+  // Any weekly caller also calls near the same date of each month, which is no habit of its own.
+  days = visits.keys().sorted()
+  outside_routine = days.filter(day => not is_weekly_routine(day, visits))
+  evidence = Evidence { visits, watched }
+  evidence.best_fits(weekly, days) + evidence.best_fits(monthly, outside_routine)
+}
+
+// Whether `day` is one of three visits in three successive weeks.
+fn is_weekly_routine(day: Day, visits: Set<Day>) -> Bool {
+  [(-14, -7), (-7, 7), (7, 14)].any(((one, other)) => {
+    has_visit_near(visits, day + one, 1) and has_visit_near(visits, day + other, 1)
+  })
+}
+
+fn has_visit_near(visits: Set<Day>, center: Int, slack: Int) -> Bool {
+  for day in center - slack..=center + slack {
+    if Day.of(day) is some(known) and visits.has(known) { return true }
+  }
+
+  false
+}
+
+type Evidence { visits: read Set<Day>, watched: read WatchedDays }
+
+// A day on which a visit was due, and the visit that was nearest to it.
+data Kept { due: Day, visit: Day }
+
+fn Kept.distance(self) -> Int { (@visit - @due).abs() }
+
+// Picks the habit that explains the most of `days`, and the most exactly, and then does the same
+// with the days that are left. The result is in the candidates' order.
+fn Evidence.best_fits(self, candidates: [Habit], take days: List<Day>) -> List<Habit> {
+  var found = List<Habit>()
+  while not days.is_empty() {
+    fits =
+      candidates.filter(habit => not found.has(habit)).map(habit => (habit, @streaks(habit, days)))
+    (best, kept) = fits.max_by(((_, all)) => (all.size, -all.sum(one => one.distance()))) else break
+    if kept.is_empty() { break }
+    found.push(best)
+    days.retain(day => not kept.any(one => one.visit == day))
+  }
+
+  candidates.filter(habit => found.has(habit))
+}
+
+// The visits that kept the habit, in streaks that are long enough to count. Only a visit that was
+// seen to be missed ends a streak, so an outage doesn't hide a habit.
+fn Evidence.streaks(self, habit: Habit, days: [Day]) -> List<Kept> {
+  var counted = List<Kept>(), streak = List<Kept>()
+  for kept in habit.kept_by(days) {
+    if streak.last() is some(previous) and @missed_between(habit, previous.due, kept.due) {
+      if streak.size >= habit.shortest_streak() { counted.extend(streak) }
+      streak.clear()
+    }
+
+    streak.push(kept)
+  }
+
+  if streak.size >= habit.shortest_streak() { counted.extend(streak) }
+  counted
+}
+
+fn Evidence.missed_between(self, habit: Habit, earlier: Day, later: Day) -> Bool {
+  for day in earlier + 1..later {
+    if habit.was_watched_for(day, @watched) and not has_visit_near(@visits, day, habit.slack()) {
+      return true
+    }
+  }
+
+  false
+}
+
+// The due days that have one of `days` near them. Both lists are in order.
+fn Habit.kept_by(self, days: [Day]) -> List<Kept> {
+  var all = List<Kept>()
+  for visit in days {
+    kept = Kept { due: @due_near(visit) else continue, visit }
+    if edit all.last() is some(previous) and previous.due == kept.due {
+      if kept.distance() < previous.distance() { previous = kept }
+    } else {
+      all.push(kept)
+    }
+  }
+
+  all
+}
+
+fn Habit.due_near(self, visit: Day) -> Day? {
+  for day in visit - @slack()..=visit + @slack() {
+    if Day.of(day) is some(known) and @is_due(known) { return known }
+  }
+
+  none
+}

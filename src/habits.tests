@@ -1,0 +1,117 @@
+import ./dates { day, watched_days }
+
+// 2027-01-04 is a Monday.
+fn monday() -> Day { day("2027-01-04") }
+
+fn whole_year(breaks: [Int] = []) -> WatchedDays {
+  watched_days(day("2026-12-20"), day("2028-01-10"), breaks)
+}
+
+fn on_dates(dates: Str) -> List<Day> { dates.words().map(date => day("2027-{date}")) }
+
+// The days among the first `count` from `monday()` whose offset passes the test.
+fn on_offsets(count: Int, is_visit: fn(Int) -> Bool) -> List<Day> {
+  var days = List<Day>()
+  for offset in 0..count {
+    if is_visit(offset) { days.push(monday() + offset) }
+  }
+
+  days
+}
+
+fn habits_of(days: [Day], breaks: [Int] = []) -> List<Habit> {
+  learn(Set.of(days), whole_year(breaks))
+}
+
+test "three visits a week apart are a weekly habit, and never a monthly one too" {
+  weekday = each(0..7)
+  weeks = each(3, 4, 5, 20)
+  expect habits_of(on_offsets(7 * weeks, n => n % 7 == weekday)) == [:weekly(weekday + 1)]
+}
+
+test "a few visits are no habit" {
+  expect habits_of(
+    on_dates(each("", "03-01", "03-01 03-08", "03-01 03-02 03-03", "01-05 02-20 06-11"))
+  ) == []
+}
+
+test "a weekly visit may be a day early or late" {
+  expect habits_of(on_dates("03-01 03-09 03-15 03-21 03-29")) == [:weekly(1)]
+}
+
+test "a caller on working days has a habit for each" {
+  expect habits_of(on_offsets(70, n => n % 7 < 5))
+    == [:weekly(1), :weekly(2), :weekly(3), :weekly(4), :weekly(5)]
+}
+
+test "two visits a month apart are a monthly habit" {
+  date = each(1..=28)
+  expect habits_of([day("2027-01-01") + date - 1, day("2027-02-01") + date - 1]) == [:monthly(date)]
+}
+
+test "the month's end, its last working day and its first Monday are monthly habits" {
+  expect habits_of(on_dates("01-31 02-28 03-31 04-30")) == [:monthly(31)]
+  expect habits_of(on_dates("01-29 02-26 03-31 04-30 05-31 06-30 07-30")) is [:monthly(30 | 31)]
+  expect habits_of(on_dates("02-01 03-01 04-05 05-03 06-07 07-05 08-02")) == [:monthly(4)]
+}
+
+test "a weekly caller's monthly job is found too" {
+  mondays = on_offsets(120, n => n % 7 == 0)
+  expect habits_of(mondays + on_dates("01-15 02-15 03-15 04-15")) == [:weekly(1), :monthly(15)]
+}
+
+test "a caller that comes every other week, or for ten days each month, is a monthly one" {
+  fortnightly = on_offsets(70, n => n % 14 == 0)
+  in_bursts = on_offsets(120, n => time.Date.from_day_number(monday() + n).day is 11..=20)
+  expect habits_of(each(fortnightly, in_bursts)).any(habit => habit is :monthly(_))
+}
+
+test "an outage doesn't hide a habit" {
+  expect habits_of(on_dates("01-15 03-15")) == []
+  expect habits_of(on_dates("01-15 03-15"), breaks: [day("2027-02-15")]) == [:monthly(15)]
+  expect habits_of(on_dates("03-01 03-08 03-22"), breaks: [day("2027-03-15")]) == [:weekly(1)]
+}
+
+test "restarts every Sunday don't make a first-Monday caller look merely weekly" {
+  sundays = on_offsets(365, n => n % 7 == 6).map(sunday => Int(sunday))
+  habits = habits_of(on_dates("02-01 03-01 04-05 05-03"), breaks: sundays)
+  expect habits.any(habit => habit is :monthly(_))
+}
+
+test "a visit from a date far in the future spoils nothing" {
+  expect habits_of([day("2099-06-18")] + on_dates("03-01 03-08 03-15")).has(:weekly(1))
+}
+
+test "a visit is missed once the last day that it could have come on is over" {
+  weekly = Habit.weekly(1)
+  expect weekly.missed_since(monday(), watched_days(monday(), monday() + 7)) == 0
+  expect weekly.missed_since(monday(), watched_days(monday(), monday() + 8)) == 1
+
+  monthly = Habit.monthly(31)
+  last_call = day("2027-01-31")
+  expect monthly.missed_since(last_call, watched_days(last_call, day("2027-03-02"))) == 0
+  expect monthly.missed_since(last_call, watched_days(last_call, day("2027-03-03"))) == 1
+  expect monthly.missed_since(last_call, watched_days(last_call, day("2027-05-03"))) == 3
+}
+
+type Offset = Int where 0 <= it < 60
+
+test "missed weekly visits match a plain count" (last_call: Offset, breaks: List<Offset>) {
+  var expected = 0
+  for due in 7..59 by 7 {
+    if last_call < due - 1 and not breaks.any(at => due - 1 <= at <= due + 1) { expected += 1 }
+  }
+
+  watched = watched_days(monday(), monday() + 59, breaks.map(at => monday() + at))
+  expect Habit.weekly(1).missed_since(monday() + last_call, watched) == expected
+}
+
+test "stray visits and outages never leave a regular caller without a habit" (
+  strays: List<Offset>,
+  breaks: List<Offset>,
+  is_weekly: Bool,
+) {
+  regular = on_dates(if is_weekly { "01-13 01-20 01-27" } else { "01-13 02-13" })
+  visits = regular + strays.map(at => Day(monday() + at))
+  expect not habits_of(visits, breaks.map(at => monday() + at)).is_empty()
+}
