@@ -1,0 +1,20 @@
+// What the operator asks of one service before it's retired.
+import addr
+
+pub type Length = Duration where it > 0s
+pub type Count = Int where it >= 1
+
+pub data Policy {
+  health_checkers: List<addr.Net> = [],
+  quiet_period: Length = 24h * 35,  // Long enough for any monthly caller to show itself.
+  first_trial: Length = 24h * 7,
+  between_trials: Length = 24h,
+  trials: Count = 3,
+  missed_visits: Count = 3,
+}
+
+pub fn Policy.is_health_checker(self, address: addr.Addr) -> Bool {
+  claim result == any network in @health_checkers { network.contains(address) }
+
+  @health_checkers.any(network => network.contains(address))
+}
