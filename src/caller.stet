@@ -1,0 +1,53 @@
+// What's known about one system's calls to one service.
+import ./habits { Habit }
+import ./watch { Day, WatchedDays, day_of }
+
+// Habits are learned from this many of the latest days with a call. That's four months of daily
+// calls, or ten years of monthly ones.
+const remembered_visits = 128
+
+pub type Caller {
+  pub is_health_checker: Bool,
+  pub calls: Size = 0,
+  pub readonly first_seen: Moment,
+  pub readonly last_seen: Moment,
+  pub readonly habits: List<Habit> = [],
+  visits: Set<Day> = Set(),
+}
+
+pub fn Caller.new(now: Moment, is_health_checker: Bool) -> Caller {
+  Caller { is_health_checker, first_seen: now, last_seen: now }
+}
+
+// Notes that the caller is connected. Returns whether that's its first visit of the day.
+pub fn Caller.see(edit self, now: Moment, watched: WatchedDays) -> Bool {
+  claim @last_seen == now
+
+  @last_seen = now
+  if not @visits.add(day_of(now)) { return false }
+  if @visits.size > remembered_visits and @visits.keys().min() is some(oldest) {
+    @visits.swap_remove(oldest)
+  }
+
+  @habits = habits.learn(@visits, watched)
+  true
+}
+
+// The visits that a regular caller has missed, by the habit that has missed the fewest. It's none
+// for a caller that has no habit.
+pub fn Caller.missed_visits(self, watched: WatchedDays) -> Int? {
+  last_call = day_of(@last_seen)
+  @habits.map(habit => habit.missed_since(last_call, watched)).min()
+}
+
+// Whether this is a regular user that may yet come back.
+pub fn Caller.is_expected(self, watched: WatchedDays, visits_to_miss: Int) -> Bool {
+  claim result
+    == (not @is_health_checker and any habit in @habits {
+      habit.missed_since(day_of(@last_seen), watched) < visits_to_miss
+    })
+
+  last_call = day_of(@last_seen)
+  not @is_health_checker
+    and @habits.any(habit => habit.missed_since(last_call, watched) < visits_to_miss)
+}

@@ -1,0 +1,135 @@
+// All that's remembered about one service, and the rules that decide its fate.
+import addr { Addr }
+import ./caller { Caller }
+import ./habits
+import ./policy { Policy }
+import ./progress { Progress }
+import ./watch { Check, WatchedDays, day_of }
+
+pub type History {
+  pub readonly callers: Map<Addr, Caller> = Map(),
+  pub readonly watched: WatchedDays,
+  pub readonly progress: Progress,
+  pub readonly last_check: Moment? = none,
+}
+
+pub fn History.new() -> History {
+  History { watched: WatchedDays.new(), progress: Progress.new() }
+}
+
+// Notes that a caller is connected. Returns whether forgetting that in a crash could make the
+// service look less used than it is.
+pub fn History.see(edit self, address: Addr, now: Moment, policy: Policy) -> Bool {
+  claim if policy.is_health_checker(address) {
+    @progress == old @progress
+  } else {
+    @progress.quiet == 0s
+      and @progress.trials_passed == 0
+      and @progress.phase is :running | :starting
+  }
+
+  claim @callers.get(address) is some(seen) and seen.last_seen == now
+
+  is_health_checker = policy.is_health_checker(address)
+  edit seen = @callers.get_or_insert(address, Caller.new(now, is_health_checker))
+  is_new_visit = seen.see(now, @watched)
+  if is_health_checker { return false }
+
+  had_progress = @progress.quiet > 0s
+  @progress.start_over()
+  is_new_visit or had_progress
+}
+
+// Like `see`, for a new connection.
+pub fn History.add_call(edit self, address: Addr, now: Moment, policy: Policy) -> Bool {
+  must_be_saved = @see(address, now, policy)
+  @callers[address].calls += 1
+  must_be_saved
+}
+
+// Lets the time up to a check pass. `connected` are the callers that have a connection open.
+pub fn History.pass_time(edit self, check: Check, connected: [Addr], policy: Policy) {
+  spec before = old @progress
+  spec has_user = any address in connected { not policy.is_health_checker(address) }
+
+  require check.watched >= 0s
+
+  // Nothing counts but the time that was watched.
+  claim @progress.quiet <= max(before.quiet + check.watched, 0s)
+  claim @progress.time_in_phase <= max(before.time_in_phase + check.watched, 0s)
+
+  // A service is only stopped when nobody is using it, and it has been quiet long enough.
+  claim if has_user {
+    @progress.quiet == 0s and @progress.phase is :running | :starting
+  }
+
+  claim if @progress.phase is :stopping and before.phase is not :stopping {
+    @progress.quiet >= policy.quiet_period
+  }
+
+  // A trial is only passed by staying stopped for twice as long as in the last one.
+  claim if @progress.trials_passed > before.trials_passed {
+    before.phase is :on_trial
+      and @progress.trials_passed == before.trials_passed + 1
+      and before.time_in_phase + check.watched >= @progress.last_trial
+      and @progress.last_trial >= max(policy.first_trial, before.last_trial * 2)
+  }
+
+  @watched.add(check)
+  @last_check = check.now
+  for address in connected { _ = @see(address, check.now, policy) }
+
+  @progress.add_quiet_time(check.watched)
+  @progress.stop_if_quiet(policy)
+  if @progress.is_trial_over(policy) { @progress.pass_trial(policy, @are_regulars_gone(policy)) }
+}
+
+fn History.are_regulars_gone(self, policy: Policy) -> Bool {
+  @callers.all((_, known) => not known.is_expected(@watched, policy.missed_visits))
+}
+
+// The verdict.
+pub fn History.is_unused(self, policy: Policy) -> Bool {
+  claim result
+    == (@progress.phase is :retired
+      and @progress.trials_passed >= policy.trials
+      and every _, known in @callers {
+        known.is_health_checker or every habit in known.habits {
+          habit.missed_since(day_of(known.last_seen), @watched) >= policy.missed_visits
+        }
+      })
+
+  @progress.phase is :retired
+    and @progress.trials_passed >= policy.trials
+    and @are_regulars_gone(policy)
+}
+
+// Brings a saved history into line with a policy that may have changed.
+pub fn History.apply(edit self, policy: Policy) {
+  claim every address, known in @callers {
+    known.is_health_checker == policy.is_health_checker(address)
+  }
+
+  var has_ignored_a_user = false
+  for address, edit known in @callers {
+    is_health_checker = policy.is_health_checker(address)
+    if known.is_health_checker and not is_health_checker { has_ignored_a_user = true }
+    known.is_health_checker = is_health_checker
+  }
+
+  if has_ignored_a_user { @progress.start_over() }
+  if @progress.phase is :retired and not @is_unused(policy) { @progress.restart() }
+}
+
+// What became of an attempt to stop or start the service, or was noticed while it was stopped.
+pub type Outcome = stopped | not_stopped | started | started_by_someone_else
+
+pub fn History.add_outcome(edit self, outcome: Outcome) {
+  match outcome {
+    :stopped => @progress.confirm_stopped()
+    :not_stopped => if @progress.phase is :stopping { @progress.restart() }
+    :started => @progress.confirm_started()
+    // Somebody who doesn't go through the relay has missed it.
+    :started_by_someone_else => if @progress.is_stopped() { @progress.start_over() }
+  }
+}
