@@ -1,0 +1,176 @@
+// The operator's config file.
+import addr
+import json { Json }
+import net
+import settings
+import system
+import time
+import ./policy { Count, Length, Policy }
+
+// A service's name is also part of a file's name.
+pub type Name = Text where is_name(it), "must be 1 to 100 lower-case letters, digits, - and _"
+
+fn is_name(text: Str) -> Bool {
+  1 <= text.size <= 100 and text.bytes.all(byte => byte is 'a'..='z' | '0'..='9' | '-' | '_')
+}
+
+// Callers connect to `host` and `port`, and the service itself is at `backend`.
+pub data Route { host: net.Host, port: net.Port, backend: settings.Peer }
+
+pub data Service {
+  name: Name,
+  routes: List<Route>,
+  stop: system.Setting,
+  start: system.Setting,
+  policy: Policy,
+  check_every: Duration,
+  command_timeout: Duration,
+}
+
+// A length of time as a config gives it, such as "35d".
+type Period { length: Length }
+
+Period is Shown {
+  fn text(self) -> Text { time.format_duration(@length) }
+}
+
+Period is FromText {
+  misfit = "must be a length of time, such as 90s, 12h or 35d"
+
+  fn read(text: Str) -> Period? {
+    Period { length: try Length.of(try time.parse_duration(text)) }
+  }
+}
+
+// A network such as "10.0.9.0/24", or a single address.
+type Checker { network: addr.Net }
+
+Checker is Shown {
+  fn text(self) -> Text { "{@network}" }
+}
+
+Checker is FromText {
+  misfit = "must be an IP address or a network, such as 10.0.9.0/24"
+
+  fn read(text: Str) -> Checker? {
+    address = addr.parse(text) else return Checker { network: try addr.parse_net(text) }
+    Checker { network: try addr.Net.new(address, 8 * address.bytes().size) }
+  }
+}
+
+// What the file says for all services, or for one.
+data PolicyEntry {
+  health_checkers: List<Checker> = [],
+  quiet_period: Period?,
+  first_trial: Period?,
+  between_trials: Period?,
+  trials: Count?,
+  missed_visits: Count?,
+}
+
+fn PolicyEntry.over(self, base: Policy) -> Policy {
+  Policy {
+    health_checkers: base.health_checkers + @health_checkers.map(checker => checker.network),
+    quiet_period: @quiet_period?.length else base.quiet_period,
+    first_trial: @first_trial?.length else base.first_trial,
+    between_trials: @between_trials?.length else base.between_trials,
+    trials: @trials else base.trials,
+    missed_visits: @missed_visits else base.missed_visits,
+  }
+}
+
+data RouteEntry { listen: system.Setting, backend: system.Setting }
+
+data ServiceEntry {
+  name: Name,
+  ports: List<RouteEntry>,
+  stop: system.Setting,
+  start: system.Setting,
+  policy: PolicyEntry?,
+}
+
+data ConfigFile is Json {
+  services: List<ServiceEntry>,
+  policy: PolicyEntry?,
+  check_every: Period = Period { length: 5s },
+  command_timeout: Period = Period { length: 2m },
+}
+
+// Call this inside `settings.load`.
+pub fn read(path: Path) -> List<Service> {
+  file = settings.read_json<ConfigFile>(path)
+  if file.services.is_empty() { fail settings.invalid("services", "there are none") }
+
+  // A day only counts as watched if there's a check on the day after it.
+  if file.check_every.length > 1h { fail settings.invalid("check_every", "can't be over 1h") }
+
+  common = file.policy?.over(Policy {}) else Policy {}
+  services = file.services.map(entry => Service {
+    name: entry.name,
+    routes: entry.ports.map(read_route),
+    stop: entry.stop,
+    start: entry.start,
+    policy: entry.policy?.over(common) else common,
+    check_every: file.check_every.length,
+    command_timeout: file.command_timeout.length,
+  })
+
+  check_services(services)
+  check_routes(services.flat_map(service => service.routes))
+  services
+}
+
+fn read_route(entry: RouteEntry) -> Route {
+  (host, port) = settings.parse_address(entry.listen)
+    else fail settings.invalid("listen", "{entry.listen} isn't HOST:PORT or :PORT")
+  backend = settings.parse_peer(entry.backend)
+    else fail settings.invalid("backend", "{entry.backend} isn't HOST:PORT")
+
+  // Any free port would be one that no caller knows, and the service would look unused.
+  if port.number() == 0 { fail settings.invalid("listen", "the port can't be 0") }
+  Route { host, port, backend }
+}
+
+fn check_services(services: [Service]) {
+  var names = Set<Text>(), owners = Map<Text, Text>()
+  for service in services {
+    name = service.name
+    if not names.add(name) { fail settings.invalid("services", "two are named {name}") }
+    if service.routes.is_empty() { fail settings.invalid("ports", "{name} has none") }
+    if service.stop.is_blank() or service.start.is_blank() {
+      fail settings.invalid("services", "{name} needs both a stop and a start command")
+    }
+
+    // Stopping the quiet one would cut off the other's users.
+    for route in service.routes {
+      backend = "{route.backend.host}:{route.backend.port}"
+      if owners.get_or_insert(backend, name) != name {
+        fail settings.invalid("backend", "two services are at {backend}")
+      }
+    }
+  }
+}
+
+fn check_routes(routes: [Route]) {
+  for index, route in routes {
+    backend = route.backend
+    if routes.any(other => other.listens_at(backend.host, backend.port)) {
+      fail settings.invalid(
+        "backend",
+        "the retirer itself listens at {backend.host}:{backend.port}",
+      )
+    }
+
+    for earlier in routes[..index] {
+      if earlier.port == route.port and earlier.host[..] == route.host[..] {
+        fail settings.invalid("listen", "{route.host}:{route.port} is there twice")
+      }
+    }
+  }
+}
+
+// This catches the usual ways to make a loop. It can't know what a name stands for.
+fn Route.listens_at(self, host: Str, port: net.Port) -> Bool {
+  is_every_address = @host[..] is "" | "0.0.0.0" | "::"
+  @port == port and (@host[..] == host or (is_every_address and net.is_loopback(host)))
+}

@@ -1,0 +1,40 @@
+// Copies bytes both ways between a caller and a service.
+import net
+import tasks
+
+const chunk_bytes = 64 << 10
+
+// A peer that stops reading may have answered first, as a server does when it refuses an upload.
+// This is how long that answer has to get through.
+const last_answer_time = 1s
+
+type Broken {}
+
+// Returns when both sides have finished sending, or either has broken off. A connection that wasn't
+// finished is reset when it's closed, even by a crash, so a part can't be taken for the whole.
+pub fn join(caller: net.Conn, service: net.Conn) {
+  Net.reset_on_close(caller)
+  Net.reset_on_close(service)
+
+  // How long a peer may go without reading is for the two of them to decide.
+  tasks.idle_write_timeout(forever, () => {
+    _ = tasks.all(() => forward(caller, service), () => forward(service, caller))
+  }) catch Broken {} {}
+}
+
+fn forward(from: net.Conn, to: net.Conn) {
+  var chunk = List<u8>()
+  loop {
+    chunk.clear()
+    match Net.read(from, edit chunk, chunk_bytes) {
+      :ok(_) => {}
+      :closed => return Net.shutdown(to)
+      :malformed | :timed_out | :canceled => fail Broken {}
+    }
+
+    if Net.write(to, chunk) is not :sent {
+      _ = tasks.sleep(last_answer_time)
+      fail Broken {}
+    }
+  }
+}
