@@ -1,4 +1,5 @@
 // What's known about one system's calls to one service.
+import bytes { Bytes }
 import ./habits { Habit }
 import ./watch { Day, WatchedDays, day_of }
 
@@ -14,6 +15,8 @@ pub type Caller {
   pub readonly habits: List<Habit> = [],
   visits: Set<Day> = Set(),
 }
+
+pub Caller is Bytes
 
 pub fn Caller.new(now: Moment, is_health_checker: Bool) -> Caller {
   Caller { is_health_checker, first_seen: now, last_seen: now }

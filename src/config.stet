@@ -27,6 +27,8 @@ pub data Service {
   command_timeout: Duration,
 }
 
+pub fn Service.log(self, message: LogLine) { Log.line("{system.unquoted_line(@name)}: {message}") }
+
 // A length of time as a config gives it, such as "35d".
 type Period { length: Length }
 

@@ -1,43 +1,89 @@
 // Stands in front of every service, until it's canceled.
-import net
+import error
+import io
+import system
 import tasks
-import ./config { Route, Service }
-import ./relay
+import ./config { Service }
+import ./door { Door }
+import ./history { History }
+import ./station { State, Station }
+import ./store
+import ./watch { Reading, Watch }
 
-// A route, and the socket that its callers connect to.
-type Door { route: Route, listener: net.Conn }
+// The mere passing of time is saved this seldom, since losing it only delays a verdict.
+pub const checks_per_save = 12
 
-type Post { service: Service, doors: List<Door> }
+type Post { service: Service, history: History, doors: List<Door> }
 
-pub fn run(services: [Service]) {
-  posts = services.map(service => Post {
-    service,
-    doors: service.routes.map(route => Door {
-      route,
-      listener: net.listen(route.host, route.port),
-    }),
-  })
-
-  Log.line("watching {services.size.with_noun("service", "services")}")
-  _ = tasks.map(posts, post => {
-    _ = tasks.map(post.doors, door => answer_calls(post.service, door))
-  })
-}
-
-// There's no limit on connections, since a caller who waited for room wouldn't be seen.
-fn answer_calls(service: Service, door: Door) {
-  tasks.workers(
-    max_tasks: tasks.unlimited,
-    () => door.listener.next_client(),
-    caller => answer(service, door.route, caller),
-  )
-}
-
-fn answer(service: Service, route: Route, caller: net.Conn) {
-  backend = net.connect(route.backend.host, route.backend.port) catch e {
-    Log.line("{service.name}: {e}")
-    return net.reset(caller)
+pub fn run(services: [Service], folder: Path) {
+  io.make_folders(folder)
+  _lock = io.lock("{folder}/", 0s) catch io.Error { reason: :busy, .. } {
+    fail error.other("another retirer is using {folder.display()}")
   }
 
-  relay.join(caller, backend)
+  // Nothing is watched, and so nothing counts, until every port is open.
+  var posts = services.map(service => Post {
+    service,
+    history: store.load(folder, service),
+    doors: service.routes.map(route => Door.open(route)),
+  })
+
+  Log.line("watching {system.unquoted_line(services.size.with_noun("service", "services"))}")
+  tasks.each(edit posts, (_, post) => {
+    with Station = State.new(post.service.policy, replace(edit post.history, History.new())) {
+      stand_watch(post.service, post.doors, folder)
+    }
+  })
+}
+
+fn stand_watch(service: Service, doors: [Door], folder: Path) {
+  _ = tasks.race(
+    () => tasks.each_index(doors.size, index => {
+      doors[index].answer_calls(service)
+      tasks.cancel_siblings()
+    }),
+    () => keep_time(service),
+    () => keep_saved(service, folder),
+  )
+
+  as_cleanup(() => save(service, folder))
+  if not tasks.is_canceled() { fail error.other("{service.name}: a port has closed") }
+}
+
+fn read_clocks() -> Reading { Reading { date: Clock.now(), steady: Clock.monotonic() } }
+
+fn keep_time(service: Service) {
+  var watch = Watch.begin(read_clocks()), checks = 0
+  loop {
+    now = read_clocks()
+
+    // What stops a save, such as having no file descriptors left, may be keeping callers out too.
+    if Station.disk() is :failing { watch = Watch.begin(now) }
+    Station.pass_time(watch.check(now, service.check_every))
+    if checks % checks_per_save == 0 { Station.request_save() }
+    checks += 1
+    if tasks.sleep(service.check_every) is not :woke { return }
+  }
+}
+
+fn keep_saved(service: Service, folder: Path) {
+  while not tasks.is_canceled() and Station.changes().wait_until(() => Station.needs_save()) {
+    save(service, folder)
+    if Station.disk() is :failing { _ = tasks.sleep(service.check_every) }
+  }
+}
+
+fn save(service: Service, folder: Path) {
+  snapshot = Station.snapshot()
+  store.save(folder, service, snapshot.encoded) catch e {
+    if tasks.is_canceled() { return }
+    if Station.disk() is not :failing {
+      service.log("no time will count until its history can be saved: {e}")
+    }
+
+    return Station.report_disk(:failing)
+  }
+
+  if Station.disk() is :failing { service.log("its history is being saved again") }
+  Station.confirm_saved(snapshot.revision)
 }

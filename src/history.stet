@@ -1,5 +1,6 @@
 // All that's remembered about one service, and the rules that decide its fate.
 import addr { Addr }
+import bytes { Bytes }
 import ./caller { Caller }
 import ./habits
 import ./policy { Policy }
@@ -12,6 +13,8 @@ pub type History {
   pub readonly progress: Progress,
   pub readonly last_check: Moment? = none,
 }
+
+pub History is Bytes { is_saved = true }
 
 pub fn History.new() -> History {
   History { watched: WatchedDays.new(), progress: Progress.new() }

@@ -1,4 +1,4 @@
-// retirer run --config FILE
+// retirer run --config FILE --data FOLDER
 import cli
 import io
 import settings
@@ -9,13 +9,16 @@ import ./daemon
 // Relays calls to old services, and retires those that nobody uses.
 data Options {
   config: cli.File,  // the services, and the policy for retiring them
+  data: cli.File,    // the folder that keeps what has been learned
   command: Command,
 }
 
 type Command =
   | run  // relay calls and hold trials, until it's told to stop
 
-Options is cli.Cli { config as "--config FILE", command as "COMMAND" }
+Options is cli.Cli {
+  config as "--config FILE", data as "--data FOLDER", command as "COMMAND"
+}
 
 const shutdown_time = 10s
 
@@ -27,7 +30,11 @@ fn main() -> u8 {
 
   match options.command {
     :run => {
-      _ = sockets.until_signal([:int, :term, :hup], shutdown_time, () => daemon.run(services))
+      _ = sockets.until_signal(
+        [:int, :term, :hup],
+        shutdown_time,
+        () => daemon.run(services, options.data.path()),
+      )
     }
   } catch e {
     return io.report(1, "retirer: {e}")

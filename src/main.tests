@@ -21,7 +21,7 @@ test "a call to a service that's down is broken off" {
 fn refusal(from: Str, to: Str) -> Text {
   var message = ""
   scenarios.run(main, autostart: false, files: [("c.json", brisk.replace(from, to))], () => {
-    result = run_command("--config c.json run")
+    result = run_command("--config c.json --data data run")
     expect result.exit_code == 2
     message = result.stderr
   })

@@ -3,6 +3,7 @@
 //     running -> stopping -> on_trial -> retired
 //        ^          |           |           |
 //        +------ starting <-----+-----------+
+import bytes { Bytes }
 import ./policy { Policy }
 
 pub type Phase = running | stopping | on_trial | retired | starting
@@ -17,6 +18,8 @@ pub type Progress {
   // Something has happened since the last check, so only an unknown part of that time would count.
   pub readonly is_disturbed: Bool = false,
 }
+
+pub Progress is Bytes
 
 pub fn Progress.new() -> Progress { Progress {} }
 

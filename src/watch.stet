@@ -1,4 +1,5 @@
 // Tells the time that the retirer spent watching from the time that it didn't.
+import bytes { Bytes }
 import time
 
 // A day in UTC, counted from 1970.
@@ -62,6 +63,8 @@ pub fn Watch.check(edit self, now: Reading, interval: Duration) -> Check {
 
 // The days that were watched from midnight to midnight, without a break.
 pub type WatchedDays { pub readonly days: Set<Day> = Set() }
+
+pub WatchedDays is Bytes
 
 pub fn WatchedDays.new() -> WatchedDays { WatchedDays {} }
 

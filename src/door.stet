@@ -1,0 +1,49 @@
+// Answers the calls to one of a service's ports.
+import net
+import sockets
+import tasks
+import ./config { Route, Service }
+import ./relay
+import ./station { Station, Visit }
+
+// How long a call may be held up while it's saved. Beyond that, the call matters more.
+const save_wait = 1s
+
+pub type Door { route: Route, listener: net.Conn }
+
+pub fn Door.open(route: Route) -> Door {
+  Door { route, listener: net.listen(route.host, route.port) }
+}
+
+// There's no limit on connections, since a caller who waited for room wouldn't be seen.
+pub fn Door.answer_calls(self, service: Service) {
+  tasks.workers(
+    max_tasks: tasks.unlimited,
+    () => @listener.next_client(),
+    caller => answer(service, @route, caller),
+  )
+}
+
+fn answer(service: Service, route: Route, caller: net.Conn) {
+  address =
+    Sockets.peer_address(caller)?.endpoint()?.address else panic("a TCP caller has an address")
+  visit = Station.arrive(address)
+  is_user = not service.policy.is_health_checker(address)
+  if is_user { wait_until_saved(visit) }
+
+  backend = net.connect(route.backend.host, route.backend.port) catch e {
+    if is_user { service.log("{address} couldn't get through: {e}") }
+
+    return net.reset(caller)
+  }
+
+  relay.join(caller, backend)
+}
+
+fn wait_until_saved(visit: Visit) {
+  is_settled = Station.changes().wait_until(save_wait, () => {
+    Station.is_saved(visit.revision) or Station.disk() is not :working
+  })
+
+  if not is_settled { Station.report_disk(:slow) }
+}

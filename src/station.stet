@@ -1,0 +1,88 @@
+// The state that one service's tasks share. Each service has its own.
+import addr { Addr }
+import bytes
+import tasks
+import ./history { History }
+import ./policy { Policy }
+import ./watch { Check }
+
+pub shared port Station = State {
+  changes,
+  arrive,
+  leave,
+  pass_time,
+  request_save,
+  needs_save,
+  snapshot,
+  confirm_saved,
+  is_saved,
+  disk,
+  report_disk,
+}
+
+// A caller's open connection. Until `revision` is saved, a crash could forget something that
+// matters.
+pub unique type Visit { id: Int, pub readonly revision: Int } cleanup Station.leave(id)
+
+pub type DiskHealth = working | slow | failing
+
+pub data Snapshot { revision: Int, encoded: List<u8> }
+
+pub type State {
+  policy: Policy,
+  history: History,
+  changes: tasks.Notify,
+  connections: Map<Int, Addr> = Map(),
+  next_id: Int = 0,
+  wanted_revision: Int = 0,
+  saved_revision: Int = 0,
+  disk: DiskHealth = :working,
+}
+
+pub fn State.new(policy: Policy, take history: History) -> State {
+  State { policy, history, changes: tasks.Notify.new() }
+}
+
+// This is woken whenever there's something to save, or a save has ended.
+fn State.changes(self) -> tasks.Notify { @changes }
+
+fn State.arrive(edit self, address: Addr) -> Visit {
+  if @history.add_call(address, Clock.now(), @policy) { @request_save() }
+  @next_id += 1
+  @connections[@next_id] = address
+  Visit { id: @next_id, revision: @wanted_revision }
+}
+
+fn State.leave(edit self, id: Int) {
+  address = @connections.swap_remove(id) else return
+  if @history.see(address, Clock.now(), @policy) { @request_save() }
+}
+
+fn State.pass_time(edit self, check: Check) {
+  @history.pass_time(check, @connections.values(), @policy)
+}
+
+fn State.request_save(edit self) {
+  @wanted_revision += 1
+  @changes.wake_all()
+}
+
+fn State.is_saved(self, revision: Int) -> Bool { @saved_revision >= revision }
+
+fn State.needs_save(self) -> Bool { not @is_saved(@wanted_revision) }
+
+fn State.snapshot(self) -> Snapshot {
+  Snapshot { revision: @wanted_revision, encoded: bytes.encode(@history) }
+}
+
+fn State.confirm_saved(edit self, revision: Int) {
+  @saved_revision = revision
+  @report_disk(:working)
+}
+
+fn State.disk(self) -> DiskHealth { @disk }
+
+fn State.report_disk(edit self, health: DiskHealth) {
+  @disk = health
+  @changes.wake_all()
+}

@@ -1,0 +1,24 @@
+// Keeps each service's history in a file of its own.
+import bytes
+import cores
+import error
+import io
+import ./config { Service }
+import ./history { History }
+
+fn file_of(folder: Path, service: Service) -> Path { "{folder}/{service.name}.history" }
+
+// A damaged file is an error, since starting afresh would forget the service's regular callers.
+pub fn load(folder: Path, service: Service) -> History {
+  file = file_of(folder, service)
+  saved = io.read(file) catch io.Error { reason: :missing, .. } { return History.new() }
+  var loaded = bytes.try_decode<History>(saved) else fail error.other("{file.display()} is damaged")
+  loaded.apply(service.policy)
+  loaded
+}
+
+// Calls go on being relayed, even if the disk hangs.
+pub fn save(folder: Path, service: Service, encoded: [u8]) {
+  file = file_of(folder, service)
+  cores.without_blocking(() => io.save(file, encoded))
+}
