@@ -1,7 +1,7 @@
 // These scenes run the real main on a simulated machine.
 import tasks
-import server/scenarios { CommandResult, run_command }
-import ./stage { brisk, call, play }
+import server/scenarios { CommandResult, run_command, send_sigterm, wait, write_file }
+import ./stage { brisk, call, play, report }
 
 with scenarios
 
@@ -61,4 +61,35 @@ test "two services can't share a name, a port or a backend" {
     ("wiki", 8091, 9000, "two services are at"),
   )
   expect refusal(`"services": [`, second_service(name, port, backend)).contains(reason)
+}
+
+test "the report lists the callers, with the latest first" {
+  play(() => {
+    expect report().contains("No user has called")
+    for machine in ["desk", "desk", "monitor", "laptop"] { expect call(machine) == "hello" }
+    wait(30s)
+    expect report() == """
+      Ready for removal: none
+
+      payroll: running
+        As of 2027-03-01 09:00 UTC: quiet for 23s (1m needed), 0 trials passed (2 needed)
+        Caller    Calls  First seen  Last seen             Habit       Missed visits
+        10.0.0.4      1  2027-03-01  2027-03-01 09:00 UTC  none found  -
+        10.0.0.2      2  2027-03-01  2027-03-01 09:00 UTC  none found  -
+        Health checkers, not counted: 127.0.0.1, 10.0.0.3
+
+      """
+  })
+}
+
+test "the report says what isn't being watched" {
+  play(() => {
+    send_sigterm()
+    wait(1m)
+    write_file("retirer.json", brisk.replace(`"services": [`, second_service("wiki", 8091, 9001)))
+    expect report()
+      .contains("wiki: not watched yet\n\npayroll: running\n  NOT BEING WATCHED. As of")
+    expect run_command("--config retirer.json --data elsewhere report")
+      == CommandResult { exit_code: 1, stderr: "retirer: there's no folder elsewhere\n" }
+  })
 }

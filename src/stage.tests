@@ -3,7 +3,7 @@ import addr
 import bytes
 import net
 import tasks
-import server/scenarios { host, read_file_bytes }
+import server/scenarios { host, read_file_bytes, run_command }
 import ./history { History }
 import ./main
 
@@ -88,4 +88,10 @@ pub fn saved_calls(machine: Str) -> Int {
 pub fn saved() -> History {
   bytes.try_decode<History>(read_file_bytes("data/payroll.history") else panic("nothing is saved"))
     else panic("the history is damaged")
+}
+
+pub fn report() -> Text {
+  result = run_command("--config retirer.json --data data report")
+  expect result.exit_code == 0 and result.stderr == ""
+  result.stdout
 }

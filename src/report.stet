@@ -1,0 +1,167 @@
+// Words what's known about the services, for the people who will remove them.
+import addr { Addr }
+import time
+import unicode
+import ./caller { Caller }
+import ./habits { Habit }
+import ./history { History }
+import ./policy { Policy }
+
+pub data Subject {
+  name: Text,
+  policy: Policy,
+  history: History,
+  is_watched: Bool,  // whether a retirer has checked on it lately
+}
+
+pub fn ready_for_removal(subjects: [Subject]) -> List<Text> {
+  claim every name in result {
+    any subject in subjects {
+      subject.name == name and subject.history.is_unused(subject.policy)
+    }
+  }
+
+  claim every subject in subjects {
+    if subject.history.is_unused(subject.policy) { result.has(subject.name) }
+  }
+
+  var names = List<Text>()
+  for subject in subjects {
+    if subject.history.is_unused(subject.policy) { names.push(subject.name) }
+  }
+
+  names
+}
+
+pub fn write(subjects: [Subject]) -> Text {
+  ready = ready_for_removal(subjects)
+  var text = "Ready for removal: {if ready.is_empty() { "none" } else { ready.join(", ") }}\n"
+  for subject in subjects {
+    text.add("\n{subject.name}: {subject.status()}\n")
+    for line in subject.details().lines() { text.add("  {line}\n") }
+  }
+
+  text
+}
+
+fn Subject.status(self) -> Text {
+  progress = @history.progress
+  if @history.is_unused(@policy) { return "unused, and stopped" }
+  match progress.phase {
+    :running if @history.last_check is none => "not watched yet"
+    :running => "running"
+    :stopping => "being stopped for a trial"
+    :starting => "being started"
+    :retired => "stopped"
+    :on_trial => {
+      done =
+        "{length_text(progress.time_in_phase)} of {length_text(progress.trial_length(@policy))}"
+      "stopped for trial {progress.trials_passed + 1}, {done}"
+    }
+  }
+}
+
+fn Subject.details(self) -> Text {
+  last_check = @history.last_check else return ""
+  progress = @history.progress
+  var text = if @is_watched { "As of" } else { "NOT BEING WATCHED. As of" }
+  text.add(" {moment_text(last_check)}: quiet for {length_text(progress.quiet)}")
+  text.add(" ({length_text(@policy.quiet_period)} needed),")
+  text.add(
+    " {progress.trials_passed.with_noun("trial", "trials")} passed ({@policy.trials} needed)\n"
+  )
+  text.add(@users_table())
+
+  checkers = @history.callers.filter_map((address, known) => {
+    if known.is_health_checker { "{address}" } else { none }
+  })
+
+  if not checkers.is_empty() {
+    text.add("Health checkers, not counted: {checkers.join(", ")}\n")
+  }
+
+  text
+}
+
+// The latest to have called comes first.
+fn Subject.users_table(self) -> Text {
+  var users =
+    @history.callers.keys().filter(address => not @history.callers[address].is_health_checker)
+  if users.is_empty() { return "No user has called\n" }
+  users.sort_by(address => -@history.callers[address].last_seen.micros())
+
+  var rows: List<List<Text>> = [
+    ["Caller", "Calls", "First seen", "Last seen", "Habit", "Missed visits"],
+  ]
+  for address in users { rows.push(@row(address, @history.callers[address])) }
+  unicode.format_table(rows, [:left, :right])
+}
+
+fn Subject.row(self, address: Addr, user: Caller) -> List<Text> {
+  missed = user.missed_visits(@history.watched).map(count => {
+    if count < @policy.missed_visits {
+      "{count} of {@policy.missed_visits}"
+    } else {
+      "{count}, so it's gone"
+    }
+  })
+
+  [
+    "{address}",
+    user.calls.with_commas(),
+    "{time.date(user.first_seen)}",
+    moment_text(user.last_seen),
+    habits_text(user.habits),
+    missed else "-",
+  ]
+}
+
+const weekday_names: [Str; 7] = ["Mon", "Tue", "Wed", "Thu", "Fri", "Sat", "Sun"]
+
+fn habits_text(all: [Habit]) -> Text {
+  var weekdays = List<Text>(), dates = List<Text>(), parts = List<Text>()
+  for habit in all {
+    match habit {
+      :weekly(weekday) => weekdays.push(weekday_names[weekday - 1])
+      :monthly(31) => dates.push("last day")
+      :monthly(date) => dates.push("day {date}")
+    }
+  }
+
+  if weekdays.size == 7 {
+    parts.push("daily")
+  } else if not weekdays.is_empty() {
+    parts.push("weekly ({weekdays.join(", ")})")
+  }
+
+  if not dates.is_empty() { parts.push("monthly ({dates.join(", ")})") }
+  if parts.is_empty() { "none found" } else { parts.join(", ") }
+}
+
+fn moment_text(moment: Moment) -> Text {
+  clock = time.time_of_day(moment)
+  "{time.date(moment)} {clock.hour.zero_pad(2)}:{clock.minute.zero_pad(2)} UTC"
+}
+
+// Rounds down to two neighboring units, as in "3d 4h".
+fn length_text(length: Duration) -> Text {
+  for (unit, suffix, smaller, smaller_suffix) in [
+    (24h, "d", 1h, "h"),
+    (1h, "h", 1m, "m"),
+    (1m, "m", 1s, "s"),
+  ] {
+    if length < unit { continue }
+    rest = length % unit / smaller
+    return "{length / unit}{suffix}" + if rest == 0 { "" } else { " {rest}{smaller_suffix}" }
+  }
+
+  "{length / 1s}s"
+}
+
+expect length_text(24h * 35) == "35d" and length_text(76h + 59m) == "3d 4h"
+expect length_text(90s) == "1m 30s" and length_text(1900ms) == "1s" and length_text(0s) == "0s"
+
+expect habits_text([:weekly(1), :weekly(7), :monthly(2), :monthly(31)])
+  == "weekly (Mon, Sun), monthly (day 2, last day)"
+
+expect habits_text(List.filled_by(7, index => :weekly(index + 1))) == "daily"
