@@ -4,5 +4,8 @@ stet 55 sha384:26ddffcae810c9e652173bd82c143449b901fbec22662ef3d37be99e9c436ea6b
 limits src/main.stet
   may read $--config
   may edit $--data
+  may run sh -c *
   may listen on config
   may connect to config
+  only src/control may use programs, exec.any_shell
+  only src/warden may use src/control.stet

@@ -8,6 +8,7 @@ import ./door { Door }
 import ./history { History }
 import ./station { State, Station }
 import ./store
+import ./warden
 import ./watch { Reading, Watch }
 
 // The mere passing of time is saved this seldom, since losing it only delays a verdict.
@@ -37,12 +38,16 @@ pub fn run(services: [Service], folder: Path) {
 }
 
 fn stand_watch(service: Service, doors: [Door], folder: Path) {
+  // If the last run ended in the middle of a stop, nobody knows how far that got.
+  Station.add_outcome(:not_stopped)
+
   _ = tasks.race(
     () => tasks.each_index(doors.size, index => {
       doors[index].answer_calls(service)
       tasks.cancel_siblings()
     }),
     () => keep_time(service),
+    () => warden.follow_phases(service),
     () => keep_saved(service, folder),
   )
 

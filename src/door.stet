@@ -25,16 +25,24 @@ pub fn Door.answer_calls(self, service: Service) {
 }
 
 fn answer(service: Service, route: Route, caller: net.Conn) {
+  // A call that ends before it's relayed, even by a crash, mustn't look like an empty answer.
+  Net.reset_on_close(caller)
+
   address =
     Sockets.peer_address(caller)?.endpoint()?.address else panic("a TCP caller has an address")
+  was_stopped = Station.progress().is_stopped()
   visit = Station.arrive(address)
   is_user = not service.policy.is_health_checker(address)
-  if is_user { wait_until_saved(visit) }
+  if is_user {
+    if was_stopped { service.log("{address} is calling, so it's being woken") }
+    wait_until_saved(visit)
+    wait_until_running(service)
+  }
 
   backend = net.connect(route.backend.host, route.backend.port) catch e {
     if is_user { service.log("{address} couldn't get through: {e}") }
 
-    return net.reset(caller)
+    return
   }
 
   relay.join(caller, backend)
@@ -46,4 +54,11 @@ fn wait_until_saved(visit: Visit) {
   })
 
   if not is_settled { Station.report_disk(:slow) }
+}
+
+// A stop may have to finish before the start can begin. If that takes too long, the call is tried
+// anyway.
+fn wait_until_running(service: Service) {
+  _ = Station.changes()
+    .wait_until(service.command_timeout * 2, () => Station.progress().phase is :running)
 }

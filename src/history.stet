@@ -38,7 +38,7 @@ pub fn History.see(edit self, address: Addr, now: Moment, policy: Policy) -> Boo
   is_new_visit = seen.see(now, @watched)
   if is_health_checker { return false }
 
-  had_progress = @progress.quiet > 0s
+  had_progress = @progress.quiet > 0s or @progress.phase is not :running
   @progress.start_over()
   is_new_visit or had_progress
 }

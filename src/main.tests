@@ -1,9 +1,9 @@
 // These scenes run the real main on a simulated machine.
 import tasks
 import server/scenarios { CommandResult, run_command, send_sigterm, wait, write_file }
-import ./stage { brisk, call, play, report }
+import ./stage { FakePayroll, Payroll, brisk, call, play, report }
 
-with scenarios
+with scenarios, Payroll = FakePayroll.new()
 
 test "many callers at once each get their own bytes back" {
   play(() => {

@@ -3,9 +3,10 @@ import server/scenarios {
   CommandResult, kill, main_host, move_clock, power_loss, read_file, run_command, send_sigterm,
   set_disk_fault, start, wait, write_file,
 }
-import ./stage { call, play, saved, saved_calls }
+import tasks
+import ./stage { FakePayroll, Payroll, call, play, saved, saved_calls }
 
-with scenarios
+with scenarios, Payroll = FakePayroll.new()
 
 // Stops the retirer, so that all it knows is saved, and starts it again.
 fn quiet_so_far() -> Duration {
@@ -99,5 +100,21 @@ test "a damaged history is reported, and left as it is" {
     expect run_command(run)
       == CommandResult { exit_code: 1, stderr: "retirer: \"data/payroll.history\" is damaged\n" }
     expect read_file("data/payroll.history") == "nonsense"
+  })
+}
+
+test "a crash while a call is being saved breaks the call off" {
+  play(() => {
+    wait(30s)
+    set_disk_fault(:slow(1m))
+    (answer, _) = tasks.all(
+      () => call("desk"),
+      () => {
+        wait(500ms)
+        kill()
+      },
+    )
+    expect answer is none
+    set_disk_fault(:ok)
   })
 }

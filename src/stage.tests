@@ -27,15 +27,77 @@ pub const brisk = """
   }
   """
 
-// Sends back all that it's sent.
+// The service, which sends back all that it's sent, and the shell that runs its commands.
+pub shared port Payroll = FakePayroll {
+  is_up,
+  set_up,
+  changes,
+  commands,
+  add_command,
+  quirk,
+  set_quirk,
+}
+
+pub type Quirk = well_behaved | stop_fails | stop_does_nothing | stop_hangs | start_fails
+
+pub type FakePayroll {
+  changes: tasks.Notify,
+  is_up: Bool = true,
+  commands: List<Text> = [],
+  quirk: Quirk = :well_behaved,
+}
+
+pub fn FakePayroll.new() -> FakePayroll { FakePayroll { changes: tasks.Notify.new() } }
+
+fn FakePayroll.is_up(self) -> Bool { @is_up }
+
+fn FakePayroll.set_up(edit self, is_up: Bool) {
+  @is_up = is_up
+  @changes.wake_all()
+}
+
+fn FakePayroll.changes(self) -> tasks.Notify { @changes }
+
+fn FakePayroll.commands(self) -> Text { @commands.join(" ") }
+
+fn FakePayroll.add_command(edit self, line: Str) { @commands.push(line) }
+
+fn FakePayroll.quirk(self) -> Quirk { @quirk }
+
+fn FakePayroll.set_quirk(edit self, quirk: Quirk) { @quirk = quirk }
+
+// Each command takes two seconds, and has its effect after one.
+fn shell() -> u8 {
+  [_, line] = Env.args() else panic("expected sh -c LINE")
+  Payroll.add_command(line)
+  if tasks.sleep(1s) is not :woke { return 1 }
+  match (line.text(), Payroll.quirk()) {
+    ("halt", :stop_fails) | ("boot", :start_fails) => return 1
+    ("halt", :stop_does_nothing) => {}
+    ("halt", :stop_hangs) => {
+      Payroll.set_up(false)
+      _ = tasks.sleep(1h)
+    }
+    else => Payroll.set_up(line == "boot")
+  }
+
+  _ = tasks.sleep(1s)
+  0
+}
+
 fn serve_backend() {
-  listener = net.listen("127.0.0.1", backend_port) catch e { panic("{e}") }
-  tasks.workers(
-    () => listener.next_client(),
-    client => {
-      echo(client) catch _ {}
-    },
-  )
+  while not tasks.is_canceled() and Payroll.changes().wait_until(() => Payroll.is_up()) {
+    listener = net.listen("127.0.0.1", backend_port) catch e { panic("{e}") }
+    tasks.cancel_when(
+      () => tasks.workers(
+        () => listener.next_client(),
+        client => {
+          echo(client) catch _ {}
+        },
+      ),
+      () => { _ = Payroll.changes().wait_until(() => not Payroll.is_up()) },
+    )
+  }
 }
 
 fn echo(client: net.Conn) {
@@ -47,6 +109,7 @@ pub fn play(config: Str = brisk, scene: fn()) {
     main.main,
     settings: ["--config", "retirer.json", "--data", "data", "run"],
     files: [("retirer.json", config)],
+    other_programs: _ => shell(),
     beside: serve_backend,
     () => {
       expect host("desk").address() == "10.0.0.2" and host("monitor").address() == "10.0.0.3"

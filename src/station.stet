@@ -2,8 +2,9 @@
 import addr { Addr }
 import bytes
 import tasks
-import ./history { History }
+import ./history { History, Outcome }
 import ./policy { Policy }
+import ./progress { Progress }
 import ./watch { Check }
 
 pub shared port Station = State {
@@ -11,7 +12,10 @@ pub shared port Station = State {
   arrive,
   leave,
   pass_time,
+  progress,
+  add_outcome,
   request_save,
+  revision,
   needs_save,
   snapshot,
   confirm_saved,
@@ -43,7 +47,7 @@ pub fn State.new(policy: Policy, take history: History) -> State {
   State { policy, history, changes: tasks.Notify.new() }
 }
 
-// This is woken whenever there's something to save, or a save has ended.
+// This is woken whenever the phase changes, there's something to save, or a save has ended.
 fn State.changes(self) -> tasks.Notify { @changes }
 
 fn State.arrive(edit self, address: Addr) -> Visit {
@@ -59,13 +63,25 @@ fn State.leave(edit self, id: Int) {
 }
 
 fn State.pass_time(edit self, check: Check) {
+  phase = @history.progress.phase
   @history.pass_time(check, @connections.values(), @policy)
+  if @history.progress.phase != phase { @request_save() }
+}
+
+fn State.progress(self) -> Progress { @history.progress }
+
+fn State.add_outcome(edit self, outcome: Outcome) {
+  @history.add_outcome(outcome)
+  @request_save()
 }
 
 fn State.request_save(edit self) {
   @wanted_revision += 1
   @changes.wake_all()
 }
+
+// The revision that has every change that has to be saved so far.
+fn State.revision(self) -> Int { @wanted_revision }
 
 fn State.is_saved(self, revision: Int) -> Bool { @saved_revision >= revision }
 

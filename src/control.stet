@@ -1,0 +1,70 @@
+// Stops and starts a service, and finds out whether that worked.
+import exec
+import tasks
+import ./config { Route, Service }
+
+// A machine that's switched off doesn't refuse a connection, and just never answers.
+const probe_timeout = 5s
+const probe_pause = 100ms
+
+// It's :unknown if this machine couldn't ask.
+type Probe = answers | silent | unknown
+
+fn probe(route: Route) -> Probe {
+  match tasks.limit_waits(
+    probe_timeout,
+    () => Net.connect(route.backend.host, route.backend.port),
+  ) {
+    :ok(_) => :answers
+    :refused(_) | :timed_out => :silent
+    :denied | :too_many | :canceled | :malformed => :unknown
+  }
+}
+
+fn probe_all(service: Service) -> List<Probe> { tasks.map(service.routes, route => probe(route)) }
+
+// Whether any of the service's ports takes a connection.
+pub fn shows_life(service: Service) -> Bool { probe_all(service).has(:answers) }
+
+// Returns true once the command has succeeded and every port has fallen silent.
+pub fn stop(service: Service) -> Bool {
+  deadline = Clock.monotonic() + service.command_timeout
+  if not run(service, "stop", service.stop) { return false }
+  if wait_for_ports(service, :silent, deadline) { return true }
+  if not tasks.is_canceled() { service.log("it still answers after its stop command") }
+  false
+}
+
+// Returns whether the service can take calls. One port is enough in the end, so that a broken one
+// doesn't hold up the others' callers. The command may fail because the service is already running.
+pub fn start(service: Service) -> Bool {
+  deadline = Clock.monotonic() + service.command_timeout
+  if not run(service, "start", service.start) { return shows_life(service) }
+  if wait_for_ports(service, :answers, deadline) { return true }
+  if not tasks.is_canceled() { service.log("a port doesn't answer after its start command") }
+  shows_life(service)
+}
+
+fn wait_for_ports(service: Service, wanted: Probe, deadline: MonotonicTime) -> Bool {
+  while not probe_all(service).all(found => found == wanted) {
+    if Clock.monotonic() >= deadline or tasks.sleep(probe_pause) is not :woke { return false }
+  }
+
+  true
+}
+
+fn run(service: Service, purpose: LogLine, line: Str) -> Bool {
+  // A command may leave the service running as its own child. That has to outlive the command and
+  // the retirer, so it gets a session of its own, and no pipe that anyone would wait on.
+  options = exec.Start { output: :inherit, error: :inherit, group: :new_session }
+  result = exec.run(exec.any_shell("sh", line), options, timeout: service.command_timeout) catch e {
+    if not tasks.is_canceled() { service.log("its {purpose} command failed: {e}") }
+    return false
+  }
+
+  if result.code() != 0 {
+    service.log("its {purpose} command exited with {result.code()}")
+  }
+
+  result.code() == 0
+}

@@ -1,0 +1,155 @@
+// Scenes about stopping services and waking them.
+import net
+import tasks
+import server/scenarios {
+  becomes_true, consistently, host, send_sigterm, set_disk_fault, start, wait,
+}
+import ./stage { FakePayroll, Payroll, Quirk, brisk, call, play, report, saved }
+
+with scenarios, Payroll = FakePayroll.new()
+
+fn wait_for_commands(commands: Str) {
+  expect becomes_true(3m, () => Payroll.commands() == commands)
+}
+
+fn is_ready() -> Bool { report().starts_with("Ready for removal: payroll\n") }
+
+test "a service that only health checkers call is retired through two trials" {
+  play(() => {
+    var up_and_down = ""
+    for _ in 0..18 {
+      wait(9s)
+      expect (call("monitor") == "hello") == Payroll.is_up()
+      up_and_down.add(if Payroll.is_up() { "U" } else { "." })
+    }
+
+    // It's down from 61s to 84s, and from 97s on.
+    expect up_and_down == "UUUUUU...U........"
+    expect Payroll.commands() == "halt boot halt" and is_ready()
+  })
+}
+
+test "users who call together wake the service once, at any stage, and all get through" {
+  play(() => {
+    wait(each(61s, 62s, 70s, 84s, 100s, 170s))
+    simulate(only: [], () => tasks.each_index(3, index => {
+      expect call("desk", "call {index}") == "call {index}"
+    }))
+
+    expect Payroll.commands() is "halt boot" | "halt boot halt boot"
+    wait(1s)  // The report goes by what has been saved.
+    expect report().contains("payroll: running") and saved().progress.trials_passed == 0
+  })
+}
+
+test "a service isn't stopped while a user's connection is open, however idle" {
+  play(() => {
+    host("desk").run_function(() => {
+      _connection = net.connect("server", 8090)
+      wait(5m)
+    })
+
+    wait(58s)
+    expect Payroll.commands() == ""
+    wait_for_commands("halt")
+  })
+}
+
+test "a trial is paused while the retirer is down, and goes on afterward" {
+  play(() => {
+    wait(70s)
+    send_sigterm()
+    wait(5m)
+    start([])
+    wait(5s)
+    expect Payroll.commands() == "halt" and report().contains("stopped for trial 1, 7s of 20s")
+    wait_for_commands("halt boot")
+  })
+}
+
+test "whatever fails around a stop or a wake, a user gets through afterward" {
+  play(() => {
+    wait(58s)
+
+    // A relay can't tell a connection that has gone silent from one that's idle, and keeps both.
+    simulate(except: [:silence], () => {
+      wait(7s)
+      _ = call("laptop")
+    })
+
+    expect call("desk") == "hello"
+  })
+}
+
+test "a stop that doesn't work is undone, and is no trial" {
+  play(() => {
+    Payroll.set_quirk(each(:stop_fails, :stop_does_nothing, :stop_hangs))
+    wait_for_commands("halt boot halt boot")
+    wait(3s)
+    expect Payroll.is_up() and saved().progress.trials_passed == 0
+  })
+}
+
+test "a service that won't start is tried again, while its caller waits" {
+  play(() => {
+    wait(70s)
+    Payroll.set_quirk(:start_fails)
+    (answer, _) = tasks.all(
+      () => call("desk"),
+      () => {
+        wait(5s)
+        expect report().contains("payroll: being started")
+        Payroll.set_quirk(:well_behaved)
+      },
+    )
+    expect answer == "hello" and Payroll.commands() == "halt boot boot boot"
+  })
+}
+
+test "a caller isn't kept waiting forever by a service that never starts" {
+  play(() => {
+    wait(70s)
+    Payroll.set_quirk(:start_fails)
+    expect call("desk") is none
+  })
+}
+
+test "a service that someone starts by hand starts over" {
+  play(() => {
+    wait(each(70s, 170s))
+    Payroll.set_up(true)
+    wait(5s)
+    expect report().contains("payroll: running") and saved().progress.trials_passed == 0
+    expect consistently(50s, () => Payroll.is_up())
+  })
+}
+
+test "a service isn't stopped if that can't be saved" {
+  play(() => {
+    wait(59s)
+    set_disk_fault(:full)
+    expect consistently(3m, () => Payroll.is_up())
+    set_disk_fault(:ok)
+  })
+}
+
+test "a user wakes the service even when the disk is full" {
+  play(() => {
+    wait(70s)
+    set_disk_fault(:full)
+    expect call("desk") == "hello"
+    set_disk_fault(:ok)
+  })
+}
+
+test "a call to any of a service's ports keeps it in use" {
+  second_port = `"ports": [{ "listen": ":7000", "backend": "127.0.0.1:9000" }, `
+  play(brisk.replace(`"ports": [`, second_port), () => {
+    for _ in 0..4 {
+      wait(40s)
+      expect call("desk", port: 7000) == "hello"
+    }
+
+    expect Payroll.commands() == ""
+  })
+}
