@@ -32,20 +32,31 @@ fn answer(service: Service, route: Route, caller: net.Conn) {
     Sockets.peer_address(caller)?.endpoint()?.address else panic("a TCP caller has an address")
   was_stopped = Station.progress().is_stopped()
   visit = Station.arrive(address)
-  is_user = not service.policy.is_health_checker(address)
-  if is_user {
-    if was_stopped { service.log("{address} is calling, so it's being woken") }
-    wait_until_saved(visit)
-    wait_until_running(service)
+  if service.policy.is_health_checker(address) {
+    // That it's down is what the checker came to learn.
+    backend = connect(route) catch _ { return }
+    return relay.join(caller, backend)
   }
 
-  backend = net.connect(route.backend.host, route.backend.port) catch e {
-    if is_user { service.log("{address} couldn't get through: {e}") }
-
-    return
+  if was_stopped { service.log("{address} is calling, so it's being woken") }
+  wait_until_saved(visit)
+  backend = connect_for_user(service, route) catch e {
+    return service.log("{address} couldn't get through: {e}")
   }
 
   relay.join(caller, backend)
+}
+
+fn connect(route: Route) -> net.Conn { net.connect(route.backend.host, route.backend.port) }
+
+fn connect_for_user(service: Service, route: Route) -> net.Conn {
+  if not wait_until_running(service) { return connect(route) }
+  connect(route) catch e {
+    if not tasks.is_canceled() { Station.add_outcome(:refused_a_user) }
+    if Station.progress().phase is :running { fail e }
+    _ = wait_until_running(service)
+    connect(route)
+  }
 }
 
 fn wait_until_saved(visit: Visit) {
@@ -56,9 +67,8 @@ fn wait_until_saved(visit: Visit) {
   if not is_settled { Station.report_disk(:slow) }
 }
 
-// A stop may have to finish before the start can begin. If that takes too long, the call is tried
-// anyway.
-fn wait_until_running(service: Service) {
-  _ = Station.changes()
+// A stop may have to finish before the start can begin.
+fn wait_until_running(service: Service) -> Bool {
+  Station.changes()
     .wait_until(service.command_timeout * 2, () => Station.progress().phase is :running)
 }

@@ -124,8 +124,8 @@ pub fn History.apply(edit self, policy: Policy) {
   if @progress.phase is :retired and not @is_unused(policy) { @progress.restart() }
 }
 
-// What became of an attempt to stop or start the service, or was noticed while it was stopped.
-pub type Outcome = stopped | not_stopped | started | started_by_someone_else
+// What became of an attempt to stop or start the service, or was noticed about it.
+pub type Outcome = stopped | not_stopped | started | started_by_someone_else | refused_a_user
 
 pub fn History.add_outcome(edit self, outcome: Outcome) {
   match outcome {
@@ -134,5 +134,6 @@ pub fn History.add_outcome(edit self, outcome: Outcome) {
     :started => @progress.confirm_started()
     // Somebody who doesn't go through the relay has missed it.
     :started_by_someone_else => if @progress.is_stopped() { @progress.start_over() }
+    :refused_a_user => @progress.notice_refusal()
   }
 }

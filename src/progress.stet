@@ -17,6 +17,8 @@ pub type Progress {
   pub readonly last_trial: Duration = 0s,
   // Something has happened since the last check, so only an unknown part of that time would count.
   pub readonly is_disturbed: Bool = false,
+  // The last stop wasn't seen to finish, so it may yet take effect, even after a start.
+  pub readonly is_stop_in_doubt: Bool = false,
 }
 
 pub Progress is Bytes
@@ -46,6 +48,7 @@ pub fn Progress.start_over(edit self) {
   self = Progress {
     phase: if @phase is :running { :running } else { :starting },
     is_disturbed: true,
+    is_stop_in_doubt: @is_stop_in_doubt,
   }
 }
 
@@ -58,11 +61,15 @@ pub fn Progress.add_quiet_time(edit self, watched: Duration) {
 
 pub fn Progress.stop_if_quiet(edit self, policy: Policy) {
   is_due = @quiet >= policy.quiet_period and @time_in_phase >= policy.between_trials
-  if @phase is :running and is_due { @enter(:stopping) }
+  if @phase is :running and is_due {
+    @enter(:stopping)
+    @is_stop_in_doubt = true
+  }
 }
 
 // A user may have called while the service was stopping, and then there's no trial.
 pub fn Progress.confirm_stopped(edit self) {
+  @is_stop_in_doubt = false
   if @phase is :stopping { @enter(:on_trial) }
 }
 
@@ -85,4 +92,13 @@ pub fn Progress.restart(edit self) { @enter(:starting) }
 
 pub fn Progress.confirm_started(edit self) {
   if @phase is :starting { @enter(:running) }
+}
+
+// A service that should be running has refused a user. If that may be the retirer's doing, it's
+// started again. Otherwise it's left to its owners, who may have taken it down on purpose.
+pub fn Progress.notice_refusal(edit self) {
+  if @phase is :running and @is_stop_in_doubt {
+    @is_stop_in_doubt = false
+    @enter(:starting)
+  }
 }

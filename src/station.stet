@@ -71,8 +71,9 @@ fn State.pass_time(edit self, check: Check) {
 fn State.progress(self) -> Progress { @history.progress }
 
 fn State.add_outcome(edit self, outcome: Outcome) {
+  before = @history.progress
   @history.add_outcome(outcome)
-  @request_save()
+  if @history.progress != before { @request_save() }
 }
 
 fn State.request_save(edit self) {

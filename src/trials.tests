@@ -90,6 +90,25 @@ test "a stop that doesn't work is undone, and is no trial" {
   })
 }
 
+test "a user wakes a service whose stop took effect after it was given up on" {
+  play(() => {
+    Payroll.set_quirk(:stop_does_nothing)
+    wait_for_commands("halt boot")
+    wait(3s)
+    Payroll.set_up(false)
+    expect call("desk") == "hello" and Payroll.commands() == "halt boot boot"
+  })
+}
+
+test "a service that its owners took down is left down" {
+  play(() => {
+    wait(each(10s, 90s))
+    commands = Payroll.commands()
+    Payroll.set_up(false)
+    expect call("desk") is none and Payroll.commands() == commands
+  })
+}
+
 test "a service that won't start is tried again, while its caller waits" {
   play(() => {
     wait(70s)
