@@ -1,0 +1,187 @@
+#!/usr/bin/env python3
+"""Tries the built program, $PROGRAM, with real sockets, commands and signals."""
+import contextlib
+import hashlib
+import json
+import os
+import resource
+import signal
+import socket
+import struct
+import subprocess
+import sys
+import threading
+import time
+
+PROGRAM = os.environ["PROGRAM"]
+PORT = int(os.environ["PORT"])
+BACKEND_PORT = PORT + 1
+OPTIONS = ["--config", "retirer.json", "--data", "data"]
+MONITOR = "127.0.0.9"
+
+
+def reset(connection):
+    connection.setsockopt(socket.SOL_SOCKET, socket.SO_LINGER, struct.pack("ii", 1, 0))
+    connection.close()
+
+
+def serve_backend():
+    """The service. It echoes, and breaks off when it's sent "crash"."""
+    def echo(client):
+        with client, contextlib.suppress(OSError):
+            while chunk := client.recv(1 << 16):
+                if chunk == b"crash":
+                    return reset(client)
+                client.sendall(chunk)
+
+    signal.alarm(300)  # It ends by itself, even if the test is killed.
+    with open("backend.pid", "w") as file:
+        file.write(str(os.getpid()))
+    listener = socket.create_server(("127.0.0.1", BACKEND_PORT), backlog=4096)
+    while True:
+        threading.Thread(target=echo, args=(listener.accept()[0],), daemon=True).start()
+
+
+def is_listening(port):
+    try:
+        socket.create_connection(("127.0.0.1", port), 10, (MONITOR, 0)).close()
+        return True
+    except (ConnectionRefusedError, ConnectionResetError):
+        return False
+
+
+def wait_until(condition):
+    deadline = time.monotonic() + 60
+    while not condition():
+        assert time.monotonic() < deadline, "gave up waiting"
+        time.sleep(0.05)
+
+
+def connect(source="127.0.0.2"):
+    return socket.create_connection(("127.0.0.1", PORT), 60, (source, 0))
+
+
+def call(source="127.0.0.2"):
+    with connect(source) as connection:
+        connection.sendall(b"hello")
+        connection.shutdown(socket.SHUT_WR)
+        return connection.makefile("rb").read()
+
+
+def is_reset(action):
+    try:
+        action()
+    except TimeoutError:
+        raise
+    except OSError:
+        return True
+    return False
+
+
+def report():
+    return subprocess.check_output([PROGRAM, "report", *OPTIONS], text=True)
+
+
+START = f"'{sys.executable}' '{os.path.abspath(__file__)}' backend >/dev/null 2>&1 &"
+STOP = "kill $(cat backend.pid) && rm backend.pid"
+
+
+@contextlib.contextmanager
+def retirer(quiet_period):
+    policy = {
+        "health_checkers": [MONITOR],
+        "quiet_period": quiet_period,
+        "first_trial": "1s",
+        "between_trials": "500ms",
+        "trials": 2,
+    }
+    ports = [{"listen": f"127.0.0.1:{PORT}", "backend": f"127.0.0.1:{BACKEND_PORT}"}]
+    service = {"name": "payroll", "ports": ports, "stop": STOP, "start": START}
+    with open("retirer.json", "w") as file:
+        json.dump({"check_every": "100ms", "policy": policy, "services": [service]}, file)
+    process = subprocess.Popen([PROGRAM, "run", *OPTIONS])
+    try:
+        wait_until(lambda: is_listening(PORT))
+        yield process
+    finally:
+        process.kill()
+        process.wait()
+
+
+def test_retiring_and_waking():
+    with retirer("2s") as process:
+        assert call() == b"hello"
+        wait_until(lambda: report().startswith("Ready for removal: payroll\n"))
+        assert is_reset(lambda: call(MONITOR)) and not is_listening(BACKEND_PORT)
+        process.terminate()
+        assert process.wait(30) == 0
+
+    with retirer("1h"):
+        assert call("127.0.0.3") == b"hello"
+        assert report().startswith("Ready for removal: none\n") and "127.0.0.3" in report()
+
+    time.sleep(0.5)
+    assert is_listening(BACKEND_PORT), "the service died with the retirer that started it"
+
+
+def test_a_large_stream_to_a_slow_reader():
+    block, blocks = os.urandom(1 << 20), 256
+
+    def send(connection):
+        for _ in range(blocks):
+            connection.sendall(block)
+        connection.shutdown(socket.SHUT_WR)
+
+    sent, received = hashlib.sha256(), hashlib.sha256()
+    for _ in range(blocks):
+        sent.update(block)
+    with connect() as connection:
+        threading.Thread(target=send, args=(connection,)).start()
+        left = blocks * len(block)
+        while chunk := connection.recv(1 << 16):
+            received.update(chunk)
+            left -= len(chunk)
+            if left < len(block):
+                time.sleep(0.05)  # The relay has closed by now, with the end still on its way.
+    assert received.digest() == sent.digest()
+
+
+def test_a_broken_connection_is_passed_on():
+    with connect() as connection:
+        connection.sendall(b"crash")
+        assert is_reset(lambda: connection.recv(1))
+
+
+def test_many_callers():
+    at_once = min(2000, resource.getrlimit(resource.RLIMIT_NOFILE)[0] // 4)
+    sources = [f"127.1.{index // 250}.{index % 250 + 1}" for index in range(10_000)]
+    for first in range(0, len(sources), at_once):
+        connections = [(source, connect(source)) for source in sources[first:first + at_once]]
+        for source, connection in connections:
+            connection.sendall(source.encode())
+        for source, connection in connections:
+            assert connection.recv(100) == source.encode()
+        for _, connection in connections:
+            connection.close()
+    wait_until(lambda: report().count("  127.1.") == len(sources))
+
+
+def main():
+    _, most_files = resource.getrlimit(resource.RLIMIT_NOFILE)
+    resource.setrlimit(resource.RLIMIT_NOFILE, (min(most_files, 16384), most_files))
+    subprocess.run(START, shell=True, check=True)
+    try:
+        wait_until(lambda: is_listening(BACKEND_PORT))
+        test_retiring_and_waking()
+        with retirer("1h"):
+            test_a_large_stream_to_a_slow_reader()
+            test_a_broken_connection_is_passed_on()
+            test_many_callers()
+    finally:
+        subprocess.run(STOP, shell=True)
+
+
+if sys.argv[1:] == ["backend"]:
+    serve_backend()
+else:
+    main()
