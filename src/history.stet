@@ -12,6 +12,7 @@ pub type History {
   pub readonly watched: WatchedDays,
   pub readonly progress: Progress,
   pub readonly last_check: Moment? = none,
+  ports: Set<Text> = Set(),  // where the retirer has been listening
 }
 
 pub History is Bytes { is_saved = true }
@@ -122,6 +123,12 @@ pub fn History.apply(edit self, policy: Policy) {
 
   if has_ignored_a_user { @progress.start_over() }
   if @progress.phase is :retired and not @is_unused(policy) { @progress.restart() }
+}
+
+// A port that's new in the config wasn't being watched, so the service may not have been quiet.
+pub fn History.listen_at(edit self, take ports: Set<Text>) {
+  if not @ports.has_all(ports) { @progress.start_over() }
+  @ports = ports
 }
 
 // What became of an attempt to stop or start the service, or was noticed about it.

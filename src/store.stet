@@ -8,13 +8,18 @@ import ./history { History }
 
 fn file_of(folder: Path, service: Service) -> Path { "{folder}/{service.name}.history" }
 
-// A damaged file is an error, since starting afresh would forget the service's regular callers.
+// Returns the history as it stands under today's config.
 pub fn load(folder: Path, service: Service) -> History {
-  file = file_of(folder, service)
-  saved = io.read(file) catch io.Error { reason: :missing, .. } { return History.new() }
-  var loaded = bytes.try_decode<History>(saved) else fail error.other("{file.display()} is damaged")
+  var loaded = read(file_of(folder, service))
   loaded.apply(service.policy)
+  loaded.listen_at(Set.of(service.routes.map(route => "{route.host}:{route.port}")))
   loaded
+}
+
+// A damaged file is an error, since starting afresh would forget the service's regular callers.
+fn read(file: Path) -> History {
+  saved = io.read(file) catch io.Error { reason: :missing, .. } { return History.new() }
+  bytes.try_decode<History>(saved) else fail error.other("{file.display()} is damaged")
 }
 
 // Calls go on being relayed, even if the disk hangs.

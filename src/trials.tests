@@ -2,7 +2,7 @@
 import net
 import tasks
 import server/scenarios {
-  becomes_true, consistently, host, send_sigterm, set_disk_fault, start, wait,
+  becomes_true, consistently, host, send_sigterm, set_disk_fault, start, wait, write_file,
 }
 import ./stage { FakePayroll, Payroll, Quirk, brisk, call, play, report, saved }
 
@@ -161,14 +161,41 @@ test "a user wakes the service even when the disk is full" {
   })
 }
 
+fn with_second_port() -> Text {
+  brisk.replace(`"ports": [`, `"ports": [{ "listen": ":7000", "backend": "127.0.0.1:9000" }, `)
+}
+
+test "a service that's given a new port starts over, since that wasn't being watched" {
+  play(() => {
+    wait(170s)
+    expect is_ready()
+    write_file("retirer.json", with_second_port())
+    start([])
+    wait(5s)
+    expect not is_ready() and Payroll.is_up() and saved().progress.trials_passed == 0
+  })
+}
+
 test "a call to any of a service's ports keeps it in use" {
-  second_port = `"ports": [{ "listen": ":7000", "backend": "127.0.0.1:9000" }, `
-  play(brisk.replace(`"ports": [`, second_port), () => {
+  play(with_second_port(), () => {
     for _ in 0..4 {
       wait(40s)
       expect call("desk", port: 7000) == "hello"
     }
 
     expect Payroll.commands() == ""
+  })
+}
+
+test "each service has its own callers and its own trials" {
+  wiki = `"services": [{ "name": "wiki", "stop": "halt wiki", "start": "boot wiki",`
+    + ` "ports": [{ "listen": ":7000", "backend": "127.0.0.1:9001" }] },`
+  play(brisk.replace(`"services": [`, wiki), () => {
+    for _ in 0..6 {
+      expect call("desk", port: 7000) is none  // A call counts even if the service is down.
+      wait(30s)
+    }
+
+    expect Payroll.commands() == "halt boot halt" and is_ready()
   })
 }
