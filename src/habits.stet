@@ -41,6 +41,12 @@ fn Habit.was_watched_for(self, day: Day, watched: WatchedDays) -> Bool {
 
 // The visits that have been missed since the caller last called.
 pub fn Habit.missed_since(self, last_call: Day, watched: WatchedDays) -> Int {
+  // A visit isn't missed if the caller came, or could have come unseen, on any day near it.
+  spec near = if self is :weekly(_) { 1 } else { 3 }
+  claim result == watched.days.count(due => {
+    @is_due(due) and due - near > last_call and watched.covers(due - near, due + near)
+  })
+
   watched.days.count(day => day - @slack() > last_call and @was_watched_for(day, watched))
 }
 

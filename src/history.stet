@@ -71,6 +71,11 @@ pub fn History.pass_time(edit self, check: Check, connected: [Addr], policy: Pol
     @progress.quiet >= policy.quiet_period
   }
 
+  // Health checkers don't hold it back, however long they stay connected.
+  claim if not has_user and not before.is_disturbed {
+    @progress.quiet == before.quiet + check.watched
+  }
+
   // A trial is only passed by staying stopped for twice as long as in the last one.
   claim if @progress.trials_passed > before.trials_passed {
     before.phase is :on_trial
@@ -135,6 +140,16 @@ pub fn History.listen_at(edit self, take ports: Set<Text>) {
 pub type Outcome = stopped | not_stopped | started | started_by_someone_else | refused_a_user
 
 pub fn History.add_outcome(edit self, outcome: Outcome) {
+  // Only watching earns anything, and a trial only begins with a stop that was asked for and
+  // worked.
+  claim @progress.quiet <= max(old @progress.quiet, 0s)
+  claim @progress.trials_passed <= old @progress.trials_passed
+  claim if @progress.phase is :on_trial and old @progress.phase is not :on_trial {
+    outcome is :stopped and old @progress.phase is :stopping and @progress.time_in_phase == 0s
+  }
+
+  claim if @progress.phase is :stopping | :retired { @progress.phase == old @progress.phase }
+
   match outcome {
     :stopped => @progress.confirm_stopped()
     :not_stopped => if @progress.phase is :stopping { @progress.restart() }
