@@ -11,3 +11,21 @@
 4. Known health checkers don't count as users. They neither keep a service in use nor wake it.
 5. A service isn't declared unused until it has passed its trials, each longer than the last, and every regular caller has missed the configured number of expected visits.
 6. What a caller and a service send each other arrives unchanged, and a broken connection never looks like a finished one.
+
+## Other rules
+- A caller is an IP address, so systems behind one proxy or NAT are one caller. Only TCP is relayed, and a service sees the retirer's address and not the caller's.
+- A user's call counts even if it sends nothing or the service is down. One that's reset before it's accepted, with nothing sent, isn't seen.
+- An open connection is use, however idle it is, and the relay never times one out.
+- Time that wasn't watched pauses the quiet period or the trial, and doesn't reset it. The same goes for time when the history can't be saved, though calls are still relayed and services still woken.
+- Days are in UTC. A weekly habit is three visits in a row within a day of one weekday. A monthly habit is two in a row within three days of one date, apart from visits in a weekly run. A visit that was due while the retirer wasn't watching doesn't break the row.
+- Habits are learned from a caller's latest 128 days with a call. A caller with several habits has to miss the configured number of visits of each.
+- The verdict is reached at the end of a trial. While a regular caller is still expected, the trials go on doubling.
+- An unused service's ports stay open, and a user's call still wakes it and takes the verdict back.
+- A health checker's connection to a stopped service is accepted and then reset, so its monitor may raise an alarm.
+- A stop counts once its command has succeeded and all the backend ports have closed. Otherwise the service is started again, and the stop is retried after `between_trials`.
+- A start is retried until a backend port answers. A caller waits for up to twice `command_timeout`, and then its call is tried anyway.
+- A stopped service that something else starts, even a reboot, starts over.
+- A service that goes down by itself isn't started for a caller, unless the retirer's last stop was never seen to finish.
+- A service starts over if the config gives it a new port to listen on, or no longer lists one of its past callers as a health checker. Asking for more trials or missed visits can take a verdict back.
+- A user's call is saved before it's relayed, if it ends a quiet spell or is that caller's first of the day. A slow disk holds it up for a second at most. Other changes reach the report within 12 checks.
+- The retirer doesn't start if a port is taken, a history is damaged or another retirer has the data folder.
