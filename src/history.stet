@@ -21,18 +21,25 @@ pub fn History.new() -> History {
   History { watched: WatchedDays.new(), progress: Progress.new() }
 }
 
+spec fn has_started_over(before: Progress, after: Progress) -> Bool {
+  after.quiet == 0s
+    and after.trials_passed == 0
+    and after.phase == if before.phase is :running { :running } else { :starting }
+}
+
 // Notes that a caller is connected. Returns whether forgetting that in a crash could make the
 // service look less used than it is.
 pub fn History.see(edit self, address: Addr, now: Moment, policy: Policy) -> Bool {
   claim if policy.is_health_checker(address) {
     @progress == old @progress
   } else {
-    @progress.quiet == 0s
-      and @progress.trials_passed == 0
-      and @progress.phase is :running | :starting
+    has_started_over(old @progress, @progress)
   }
 
   claim @callers.get(address) is some(seen) and seen.last_seen == now
+  claim if not (old @callers).has(address) {
+    @callers[address].is_health_checker == policy.is_health_checker(address)
+  }
 
   is_health_checker = policy.is_health_checker(address)
   edit seen = @callers.get_or_insert(address, Caller.new(now, is_health_checker))
@@ -46,6 +53,12 @@ pub fn History.see(edit self, address: Addr, now: Moment, policy: Policy) -> Boo
 
 // Like `see`, for a new connection.
 pub fn History.add_call(edit self, address: Addr, now: Moment, policy: Policy) -> Bool {
+  claim if policy.is_health_checker(address) {
+    @progress == old @progress
+  } else {
+    has_started_over(old @progress, @progress)
+  }
+
   must_be_saved = @see(address, now, policy)
   @callers[address].calls += 1
   must_be_saved
@@ -63,15 +76,20 @@ pub fn History.pass_time(edit self, check: Check, connected: [Addr], policy: Pol
   claim @progress.time_in_phase <= max(before.time_in_phase + check.watched, 0s)
 
   // A service is only stopped when nobody is using it, and it has been quiet long enough.
-  claim if has_user {
-    @progress.quiet == 0s and @progress.phase is :running | :starting
-  }
+  claim if has_user { has_started_over(before, @progress) }
 
   claim if @progress.phase is :stopping and before.phase is not :stopping {
     @progress.quiet >= policy.quiet_period
   }
 
   // Health checkers don't hold it back, however long they stay connected.
+  claim if not has_user {
+    @progress.trials_passed >= before.trials_passed
+      and (@progress.phase == before.phase
+        or before.phase is :running
+        or @progress.trials_passed > before.trials_passed)
+  }
+
   claim if not has_user and not before.is_disturbed {
     @progress.quiet == before.quiet + check.watched
   }
@@ -86,7 +104,17 @@ pub fn History.pass_time(edit self, check: Check, connected: [Addr], policy: Pol
 
   @watched.add(check)
   @last_check = check.now
-  for address in connected { _ = @see(address, check.now, policy) }
+  for index, address in connected {
+    invariant if connected[..index].any(earlier => not policy.is_health_checker(earlier)) {
+      has_started_over(before, @progress)
+        and @progress.is_disturbed
+        and @progress.time_in_phase == 0s
+    } else {
+      @progress == before
+    }
+
+    _ = @see(address, check.now, policy)
+  }
 
   @progress.add_quiet_time(check.watched)
   @progress.stop_if_quiet(policy)
