@@ -13,6 +13,8 @@ type Broken {}
 // Returns when both sides have finished sending, or either has broken off. A connection that wasn't
 // finished is reset when it's closed, even by a crash, so a part can't be taken for the whole.
 pub fn join(caller: net.Conn, service: net.Conn) {
+  claim before forward(_, to) { Net.reset_on_close(to) called }
+
   Net.reset_on_close(caller)
   Net.reset_on_close(service)
 
@@ -23,6 +25,14 @@ pub fn join(caller: net.Conn, service: net.Conn) {
 }
 
 fn forward(from: net.Conn, to: net.Conn) {
+  // One side is told that the other has finished only if it has, and all that it sent got through.
+  claim before Net.shutdown(told) { told == to and last Net.read(from, _, _) returned :closed }
+  claim before Net.shutdown(_) {
+    every Net.write(_, _) returned outcome { outcome is :sent }
+  }
+
+  claim if succeeds { Net.shutdown(to) called }
+
   var chunk = List<u8>()
   loop {
     chunk.clear()

@@ -26,12 +26,21 @@ def reset(connection):
 
 
 def serve_backend():
-    """The service. It echoes, and breaks off when it's sent "crash"."""
+    """The service. It echoes, breaks off on "crash", and notes how an "upload" ends."""
+    def take_upload(client):
+        client.sendall(b"go on")
+        ending = "broken" if is_reset(client.makefile("rb").read) else "finished"
+        with open("upload.new", "w") as file:
+            file.write(ending)
+        os.rename("upload.new", "upload")
+
     def echo(client):
         with client, contextlib.suppress(OSError):
             while chunk := client.recv(1 << 16):
                 if chunk == b"crash":
                     return reset(client)
+                if chunk == b"upload":
+                    return take_upload(client)
                 client.sendall(chunk)
 
     signal.alarm(300)  # It ends by itself, even if the test is killed.
@@ -152,6 +161,26 @@ def test_a_broken_connection_is_passed_on():
         assert is_reset(lambda: connection.recv(1))
 
 
+def ending_of_upload(end):
+    """How an upload looks to the service, if `end` is called in the middle of it."""
+    with connect() as connection:
+        connection.sendall(b"upload")
+        assert connection.recv(100) == b"go on"
+        connection.sendall(b"the first half")
+        end(connection)
+        wait_until(lambda: os.path.exists("upload"))
+    with open("upload") as file:
+        os.remove("upload")
+        return file.read()
+
+
+def test_only_a_finished_upload_looks_finished():
+    with retirer("1h") as process:
+        assert ending_of_upload(lambda caller: caller.shutdown(socket.SHUT_WR)) == "finished"
+        assert ending_of_upload(reset) == "broken"
+        assert ending_of_upload(lambda _: process.kill()) == "broken"
+
+
 def test_many_callers():
     at_once = min(2000, resource.getrlimit(resource.RLIMIT_NOFILE)[0] // 4)
     sources = [f"127.1.{index // 250}.{index % 250 + 1}" for index in range(10_000)]
@@ -173,6 +202,7 @@ def main():
     try:
         wait_until(lambda: is_listening(BACKEND_PORT))
         test_retiring_and_waking()
+        test_only_a_finished_upload_looks_finished()
         with retirer("1h"):
             test_a_large_stream_to_a_slow_reader()
             test_a_broken_connection_is_passed_on()
