@@ -21,7 +21,7 @@ pub fn History.new() -> History {
   History { watched: WatchedDays.new(), progress: Progress.new() }
 }
 
-spec fn has_started_over(before: Progress, after: Progress) -> Bool {
+pub spec fn has_started_over(before: Progress, after: Progress) -> Bool {
   after.quiet == 0s
     and after.trials_passed == 0
     and after.phase == if before.phase is :running { :running } else { :starting }

@@ -4,6 +4,7 @@ import bytes
 import net
 import tasks
 import server/scenarios { host, read_file_bytes, run_command }
+import ./caller { Caller }
 import ./history { History }
 import ./main
 
@@ -141,11 +142,22 @@ fn read_to_end(connection: net.Conn) -> List<u8> {
   all
 }
 
-// How many calls a restart would remember from a machine.
-pub fn saved_calls(machine: Str) -> Int {
-  address = addr.parse(host(machine).address()) else panic("not an address")
-  saved().callers.get(address)?.calls else 0
+// Holds a connection open from a machine, and sends nothing.
+pub fn stay_connected(machine: Str, length: Duration) {
+  host(machine).run_function(() => {
+    _connection = net.connect("server", 8090) catch e { panic("{e}") }
+    _ = tasks.sleep(length)
+  })
 }
+
+fn address_of(machine: Str) -> addr.Addr {
+  addr.parse(host(machine).address()) else panic("not an address")
+}
+
+pub fn saved_caller(machine: Str) -> Caller { saved().callers[address_of(machine)] }
+
+// How many calls a restart would remember from a machine.
+pub fn saved_calls(machine: Str) -> Int { saved().callers.get(address_of(machine))?.calls else 0 }
 
 // The service's history, as a restart would find it.
 pub fn saved() -> History {

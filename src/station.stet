@@ -2,7 +2,7 @@
 import addr { Addr }
 import bytes
 import tasks
-import ./history { History, Outcome }
+import ./history { History, Outcome, has_started_over }
 import ./policy { Policy }
 import ./progress { Progress }
 import ./watch { Check }
@@ -42,6 +42,8 @@ pub type State {
   saved_revision: Int = 0,
   disk: DiskHealth = :working,
 }
+  claim every id, _ in @connections { id <= @next_id }
+  claim every method except [arrive, leave] { identical(@connections, old @connections) }
 
 pub fn State.new(policy: Policy, take history: History) -> State {
   State { policy, history, changes: tasks.Notify.new() }
@@ -50,19 +52,42 @@ pub fn State.new(policy: Policy, take history: History) -> State {
 // This is woken whenever the phase changes, there's something to save, or a save has ended.
 fn State.changes(self) -> tasks.Notify { @changes }
 
+// A user ends the quiet, and the rest of that check's time won't count. A health checker doesn't.
+spec fn has_noted(before: State, after: State, address: Addr) -> Bool {
+  if before.policy.is_health_checker(address) {
+    after.history.progress == before.history.progress
+  } else {
+    has_started_over(before.history.progress, after.history.progress)
+      and after.history.progress.is_disturbed
+  }
+}
+
 fn State.arrive(edit self, address: Addr) -> Visit {
+  claim has_noted(old self, self, address)
+  claim @connections.get(result.id) == address
+  claim every id, open in old @connections { @connections.get(id) == open }
+
   if @history.add_call(address, Clock.now(), @policy) { @request_save() }
   @next_id += 1
   @connections[@next_id] = address
   Visit { id: @next_id, revision: @wanted_revision }
 }
 
+// A connection was use until its very end.
 fn State.leave(edit self, id: Int) {
+  claim if (old @connections).get(id) is some(address) { has_noted(old self, self, address) }
+  claim not @connections.has(id)
+  claim every other, open in old @connections { other == id or @connections.get(other) == open }
+
   address = @connections.swap_remove(id) else return
   if @history.see(address, Clock.now(), @policy) { @request_save() }
 }
 
 fn State.pass_time(edit self, check: Check) {
+  claim every _, address in @connections {
+    @policy.is_health_checker(address) or has_started_over(old @history.progress, @history.progress)
+  }
+
   phase = @history.progress.phase
   @history.pass_time(check, @connections.values(), @policy)
   if @history.progress.phase != phase { @request_save() }

@@ -1,10 +1,11 @@
 // Scenes about stopping services and waking them.
-import net
 import tasks
 import server/scenarios {
-  becomes_true, consistently, host, send_sigterm, set_disk_fault, start, wait, write_file,
+  becomes_true, consistently, send_sigterm, set_disk_fault, start, wait, write_file,
 }
-import ./stage { FakePayroll, Payroll, Quirk, brisk, call, play, report, saved }
+import ./stage {
+  FakePayroll, Payroll, Quirk, brisk, call, play, report, saved, saved_caller, stay_connected,
+}
 
 with scenarios, Payroll = FakePayroll.new()
 
@@ -44,14 +45,34 @@ test "users who call together wake the service once, at any stage, and all get t
 
 test "a service isn't stopped while a user's connection is open, however idle" {
   play(() => {
-    host("desk").run_function(() => {
-      _connection = net.connect("server", 8090)
-      wait(5m)
-    })
-
+    stay_connected("desk", 5m)
     wait(58s)
     expect Payroll.commands() == ""
     wait_for_commands("halt")
+  })
+}
+
+test "the quiet period begins when a user's connection ends, and not at the check before" {
+  play(brisk.replace(`"check_every": "1s"`, `"check_every": "30s"`), () => {
+    stay_connected("desk", each(5s, 29s, 55s))
+    ended = Clock.now()
+    expect consistently(1m, () => Payroll.commands() == "")
+    wait_for_commands("halt")
+    expect ended <= saved_caller("desk").last_seen < ended + 1s
+  })
+}
+
+test "one of a user's connections keeps the service in use after another has ended" {
+  play(() => {
+    _ = tasks.all(() => stay_connected("desk", 3m), () => stay_connected("desk", 5s))
+    expect Payroll.commands() == ""
+  })
+}
+
+test "a health checker's connection doesn't put off the stop, by being open or by ending" {
+  play(() => {
+    _ = tasks.all(() => stay_connected("monitor", 63s), () => stay_connected("monitor", 50s))
+    expect Payroll.commands() == "halt"
   })
 }
 
