@@ -5,6 +5,7 @@ import ./caller { Caller }
 import ./habits
 import ./policy { Policy }
 import ./progress { Progress }
+import ./rules { can_follow, has_same_standing, has_same_trials, has_started_over }
 import ./watch { Check, WatchedDays, day_of }
 
 pub type History {
@@ -14,17 +15,35 @@ pub type History {
   pub readonly last_check: Moment? = none,
   ports: Set<Text> = Set(),  // where the retirer has been listening
 }
+  claim every method { can_follow(old @progress.phase, @progress.phase) }
+
+  // Only a check earns anything, asks for a stop or retires the service.
+  claim every method except [pass_time] {
+    has_same_standing(old @progress, @progress)
+      or has_started_over(old @progress, @progress) and @progress.is_disturbed
+  }
+
+  claim every method except [pass_time] {
+    if @progress.phase is :stopping | :retired { @progress.phase == old @progress.phase }
+  }
+
+  // Only a command's outcome shows that the service has stopped, or is running again.
+  claim every method except [add_outcome] {
+    if @progress.phase is :on_trial | :running { @progress.phase == old @progress.phase }
+  }
+
+  // A stop that was asked for is in doubt until something more is known of it.
+  claim every method except [add_outcome] {
+    if old @progress.is_stop_in_doubt
+        or @progress.phase is :stopping and old @progress.phase is :running {
+      @progress.is_stop_in_doubt
+    }
+  }
 
 pub History is Bytes { is_saved = true }
 
 pub fn History.new() -> History {
   History { watched: WatchedDays.new(), progress: Progress.new() }
-}
-
-pub spec fn has_started_over(before: Progress, after: Progress) -> Bool {
-  after.quiet == 0s
-    and after.trials_passed == 0
-    and after.phase == if before.phase is :running { :running } else { :starting }
 }
 
 // Notes that a caller is connected. Returns whether forgetting that in a crash could make the
@@ -68,6 +87,9 @@ pub fn History.add_call(edit self, address: Addr, now: Moment, policy: Policy) -
 pub fn History.pass_time(edit self, check: Check, connected: [Addr], policy: Policy) {
   spec before = old @progress
   spec has_user = any address in connected { not policy.is_health_checker(address) }
+  spec counted = if before.is_disturbed { 0s } else { check.watched }
+  spec time_in_phase = before.time_in_phase + counted
+  spec trial_length = max(policy.first_trial, before.last_trial * 2)
 
   require check.watched >= 0s
 
@@ -82,16 +104,29 @@ pub fn History.pass_time(edit self, check: Check, connected: [Addr], policy: Pol
     @progress.quiet >= policy.quiet_period
   }
 
-  // Health checkers don't hold it back, however long they stay connected.
-  claim if not has_user {
-    @progress.trials_passed >= before.trials_passed
-      and (@progress.phase == before.phase
-        or before.phase is :running
-        or @progress.trials_passed > before.trials_passed)
+  // Health checkers don't hold it back, however long they stay connected. Only the time of a check
+  // in which something happened is lost.
+  claim if not has_user { @progress.quiet == before.quiet + counted }
+  claim if @progress.phase == before.phase and not has_user {
+    @progress.time_in_phase == time_in_phase and not @progress.is_disturbed
   }
 
-  claim if not has_user and not before.is_disturbed {
-    @progress.quiet == before.quiet + check.watched
+  claim if @progress.phase != before.phase { @progress.time_in_phase == 0s }
+
+  // A quiet service does get its trial, and a trial that has lasted long enough is passed.
+  claim if not has_user {
+    if before.phase is :running {
+      is_due = @progress.quiet >= policy.quiet_period and time_in_phase >= policy.between_trials
+      @progress.phase == (if is_due { :stopping } else { :running })
+        and has_same_trials(before, @progress)
+    } else if before.phase is :on_trial and time_in_phase >= trial_length {
+      is_last = @progress.trials_passed >= policy.trials and @are_regulars_gone(policy)
+      @progress.phase == (if is_last { :retired } else { :starting })
+        and @progress.trials_passed == before.trials_passed + 1
+        and @progress.last_trial == trial_length
+    } else {
+      @progress.phase == before.phase and has_same_trials(before, @progress)
+    }
   }
 
   // A trial is only passed by staying stopped for twice as long as in the last one.
@@ -108,7 +143,7 @@ pub fn History.pass_time(edit self, check: Check, connected: [Addr], policy: Pol
     invariant if connected[..index].any(earlier => not policy.is_health_checker(earlier)) {
       has_started_over(before, @progress)
         and @progress.is_disturbed
-        and @progress.time_in_phase == 0s
+        and @progress.is_stop_in_doubt == before.is_stop_in_doubt
     } else {
       @progress == before
     }
@@ -147,6 +182,17 @@ pub fn History.apply(edit self, policy: Policy) {
     known.is_health_checker == policy.is_health_checker(address)
   }
 
+  // Calls that were ignored turn out to be a user's, so the service wasn't quiet.
+  claim if any address, known in old @callers {
+    known.is_health_checker and not policy.is_health_checker(address)
+  } {
+    has_started_over(old @progress, @progress)
+  } else {
+    has_same_standing(old @progress, @progress)
+  }
+
+  claim if @progress.phase is :retired { @is_unused(policy) }
+
   var has_ignored_a_user = false
   for address, edit known in @callers {
     is_health_checker = policy.is_health_checker(address)
@@ -160,6 +206,13 @@ pub fn History.apply(edit self, policy: Policy) {
 
 // A port that's new in the config wasn't being watched, so the service may not have been quiet.
 pub fn History.listen_at(edit self, take ports: Set<Text>) {
+  claim @ports == old ports
+  claim if (old @ports).has_all(old ports) {
+    @progress == old @progress
+  } else {
+    has_started_over(old @progress, @progress)
+  }
+
   if not @ports.has_all(ports) { @progress.start_over() }
   @ports = ports
 }
@@ -168,6 +221,8 @@ pub fn History.listen_at(edit self, take ports: Set<Text>) {
 pub type Outcome = stopped | not_stopped | started | started_by_someone_else | refused_a_user
 
 pub fn History.add_outcome(edit self, outcome: Outcome) {
+  spec before = old @progress
+
   // Only watching earns anything, and a trial only begins with a stop that was asked for and
   // worked.
   claim @progress.quiet <= max(old @progress.quiet, 0s)
@@ -176,7 +231,27 @@ pub fn History.add_outcome(edit self, outcome: Outcome) {
     outcome is :stopped and old @progress.phase is :stopping and @progress.time_in_phase == 0s
   }
 
-  claim if @progress.phase is :stopping | :retired { @progress.phase == old @progress.phase }
+  // Each outcome moves the service on from the phase that it's news in, and no other.
+  claim @progress.phase == match (before.phase, outcome) {
+    (:stopping, :stopped) => :on_trial
+    (:stopping, :not_stopped) => :starting
+    (:starting, :started) => :running
+    (:on_trial | :retired, :started_by_someone_else) => :starting
+    (:running, :refused_a_user) if before.is_stop_in_doubt => :starting
+    else => before.phase
+  }
+
+  claim if before.phase is :on_trial | :retired and outcome is :started_by_someone_else {
+    has_started_over(before, @progress)
+  } else {
+    has_same_standing(before, @progress)
+  }
+
+  // A start doesn't settle the doubt, since the stop may take effect after it.
+  claim @progress.is_stop_in_doubt == match (before.phase, outcome) {
+    (_, :stopped) | (:running, :refused_a_user) => false
+    else => before.is_stop_in_doubt
+  }
 
   match outcome {
     :stopped => @progress.confirm_stopped()

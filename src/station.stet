@@ -2,9 +2,10 @@
 import addr { Addr }
 import bytes
 import tasks
-import ./history { History, Outcome, has_started_over }
+import ./history { History, Outcome }
 import ./policy { Policy }
 import ./progress { Progress }
+import ./rules { has_started_over }
 import ./watch { Check }
 
 pub shared port Station = State {
