@@ -17,6 +17,12 @@ pub type History {
 }
   claim every method { can_follow(old @progress.phase, @progress.phase) }
 
+  // The verdict rests on the callers, so none is ever forgotten, and only a call changes one.
+  claim every method {
+    every address, _ in old @callers { @callers.has(address) }
+  }
+  claim every method except [see, add_call, pass_time, apply] { identical(@callers, old @callers) }
+
   // Only a check earns anything, asks for a stop or retires the service.
   claim every method except [pass_time] {
     has_same_standing(old @progress, @progress)
@@ -46,6 +52,14 @@ pub fn History.new() -> History {
   History { watched: WatchedDays.new(), progress: Progress.new() }
 }
 
+// Those who weren't `seen` are as they were, and those who were have lost nothing.
+pub spec fn History.keeps_callers(self, before: History, seen: [Addr]) -> Bool {
+  every address, was in before.callers {
+    @callers.get(address) is some(known)
+      and if seen.has(address) { known.remembers(was, @watched) } else { identical(known, was) }
+  }
+}
+
 // Notes that a caller is connected. Returns whether forgetting that in a crash could make the
 // service look less used than it is.
 pub fn History.see(edit self, address: Addr, now: Moment, policy: Policy) -> Bool {
@@ -55,6 +69,7 @@ pub fn History.see(edit self, address: Addr, now: Moment, policy: Policy) -> Boo
     has_started_over(old @progress, @progress)
   }
 
+  claim @keeps_callers(old self, [address])
   claim @callers.get(address) is some(seen) and seen.last_seen == now
   claim if not (old @callers).has(address) {
     @callers[address].is_health_checker == policy.is_health_checker(address)
@@ -77,6 +92,11 @@ pub fn History.add_call(edit self, address: Addr, now: Moment, policy: Policy) -
   } else {
     has_started_over(old @progress, @progress)
   }
+
+  claim @keeps_callers(old self, [address])
+  claim @callers.get(address) is some(seen)
+    and seen.last_seen == now
+    and seen.calls == ((old @callers).get(address)?.calls else 0) + 1
 
   must_be_saved = @see(address, now, policy)
   @callers[address].calls += 1
@@ -137,6 +157,12 @@ pub fn History.pass_time(edit self, check: Check, connected: [Addr], policy: Pol
       and @progress.last_trial >= max(policy.first_trial, before.last_trial * 2)
   }
 
+  // An open connection is a visit.
+  claim @keeps_callers(old self, connected)
+  claim every address in connected {
+    @callers.get(address) is some(seen) and seen.last_seen == check.now
+  }
+
   @watched.add(check)
   @last_check = check.now
   for index, address in connected {
@@ -146,6 +172,11 @@ pub fn History.pass_time(edit self, check: Check, connected: [Addr], policy: Pol
         and @progress.is_stop_in_doubt == before.is_stop_in_doubt
     } else {
       @progress == before
+    }
+
+    invariant @keeps_callers(old self, connected[..index])
+    invariant every earlier in connected[..index] {
+      @callers.get(earlier) is some(seen) and seen.last_seen == check.now
     }
 
     _ = @see(address, check.now, policy)
@@ -181,6 +212,8 @@ pub fn History.apply(edit self, policy: Policy) {
   claim every address, known in @callers {
     known.is_health_checker == policy.is_health_checker(address)
   }
+
+  claim every address, was in old @callers { @callers[address].has_same_calls(was) }
 
   // Calls that were ignored turn out to be a user's, so the service wasn't quiet.
   claim if any address, known in old @callers {

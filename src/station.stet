@@ -45,6 +45,13 @@ pub type State {
 }
   claim every id, _ in @connections { id <= @next_id }
   claim every method except [arrive, leave] { identical(@connections, old @connections) }
+  claim every method except [arrive, leave, pass_time, add_outcome] {
+    identical(@history, old @history)
+  }
+
+  claim every method {
+    every address, _ in old @history.callers { @history.callers.has(address) }
+  }
 
 pub fn State.new(policy: Policy, take history: History) -> State {
   State { policy, history, changes: tasks.Notify.new() }

@@ -1,0 +1,30 @@
+import ./dates { day, noon, watched_days }
+
+test "a monthly habit outlasts 126 days with other calls, and no more" {
+  first = day("2027-01-15")
+  watched = watched_days(first, first + 200)
+  var caller = Caller.new(noon(first), false)
+  for visit in [first, day("2027-02-15")] { _ = caller.see(noon(visit), watched) }
+
+  daily_from = day("2027-03-20")
+  for visit in daily_from..daily_from + 126 { _ = caller.see(noon(visit), watched) }
+  expect caller.habits.size == 8 and caller.habits.has(:monthly(15))
+
+  _ = caller.see(noon(daily_from + 126), watched)
+  expect caller.habits.size == 7 and caller.visits.size == 128
+}
+
+test "a caller with two habits has to miss enough visits of each" {
+  first = day("2027-01-15")
+  var caller = Caller.new(noon(first), false)
+  for date in ["01-15", "02-15", "03-03", "03-10", "03-17"] {
+    visit = day("2027-{date}")
+    _ = caller.see(noon(visit), watched_days(first, visit - 1))
+  }
+
+  expect caller.habits == [:weekly(3), :monthly(15)]
+  almost = watched_days(first, day("2027-06-17"))
+  expect caller.is_expected(almost, 3) and caller.missed_visits(almost) == 2
+  enough = watched_days(first, day("2027-06-18"))
+  expect not caller.is_expected(enough, 3) and caller.missed_visits(enough) == 3
+}
