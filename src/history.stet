@@ -25,6 +25,10 @@ pub type History {
 
   // Only a check earns anything, asks for a stop or retires the service.
   claim every method except [pass_time] {
+    identical(@watched, old @watched) and @last_check == old @last_check
+  }
+
+  claim every method except [pass_time] {
     has_same_standing(old @progress, @progress)
       or has_started_over(old @progress, @progress) and @progress.is_disturbed
   }
@@ -116,6 +120,8 @@ pub fn History.pass_time(edit self, check: Check, connected: [Addr], policy: Pol
   // Nothing counts but the time that was watched.
   claim @progress.quiet <= max(before.quiet + check.watched, 0s)
   claim @progress.time_in_phase <= max(before.time_in_phase + check.watched, 0s)
+  claim @watched.follows(old @watched, check) and @last_check == check.now
+  claim every day in @watched.days { day < day_of(check.now) }
 
   // A service is only stopped when nobody is using it, and it has been quiet long enough.
   claim if has_user { has_started_over(before, @progress) }

@@ -68,16 +68,26 @@ pub WatchedDays is Bytes
 
 pub fn WatchedDays.new() -> WatchedDays { WatchedDays {} }
 
+// A day is only added if the watch began before it and has lasted beyond it. Yesterday is added if
+// that's so, and no day in the past is dropped.
+pub spec fn WatchedDays.follows(self, before: WatchedDays, check: Check) -> Bool {
+  began = day_of(check.unbroken_since)
+  today = day_of(check.now)
+  (every day in @days { before.days.has(day) or began < day < today })
+    and (every day in before.days { day >= today or @days.has(day) })
+    and (began >= today - 1 or @days.has(today - 1))
+}
+
 pub fn WatchedDays.add(edit self, check: Check) {
-  // A day is only added if the watch began before it and has lasted beyond it.
-  claim every day in @days {
-    (old @days).has(day) or day_of(check.unbroken_since) < day < day_of(check.now)
-  }
+  claim @follows(old self, check)
+
+  // A day that isn't over can't have been watched, whatever has been done to the date.
+  claim every day in @days { day < day_of(check.now) }
 
   today = day_of(check.now)
 
   // If the date was set back, these days will come again, and may not be watched then.
-  if check.unbroken_since == check.now { @days.retain(day => day < today) }
+  @days.retain(day => day < today)
   if day_of(check.unbroken_since) < today - 1 { @days.add(today - 1) }
 }
 

@@ -45,3 +45,14 @@ test "days that come again after the date is set back have to be watched again" 
   watched.add(Check { now: noon(first + 5), watched: 0s, unbroken_since: noon(first + 5) })
   expect watched.covers(first, first + 4) and watched.days.size == 5
 }
+
+test "days come again if the date was set back while the retirer was down" {
+  first = day("2027-03-01")
+  var watched = watched_days(first - 5, first + 30)
+
+  // A real clock may tick between the beginning of the watch and its first check.
+  var watch = Watch.begin(reading(0s, 0s))
+  tick = each(0s, 1us)
+  watched.add(watch.check(reading(tick, tick), 5s))
+  expect watched.covers(first - 5, first - 1) and watched.days.size == 5
+}
