@@ -18,6 +18,7 @@
 - An open connection is use, however idle it is, and the relay never times one out.
 - Time that wasn't watched pauses the quiet period or the trial, and doesn't reset it. The same goes for time when the history can't be saved, though calls are still relayed and services still woken.
 - Days are in UTC. A weekly habit is three visits in a row within a day of one weekday. A monthly habit is two in a row within three days of one date, apart from visits in a weekly run. A visit that was due while the retirer wasn't watching doesn't break the row.
+- If the date is set back, the days that come again have to be watched again. A call is never dated before the latest check.
 - Habits are learned from a caller's latest 128 days with a call. A caller with several habits has to miss the configured number of visits of each.
 - The verdict is reached at the end of a trial. While a regular caller is still expected, the trials go on doubling.
 - An unused service's ports stay open, and a user's call still wakes it and takes the verdict back.

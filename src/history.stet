@@ -74,14 +74,23 @@ pub fn History.see(edit self, address: Addr, now: Moment, policy: Policy) -> Boo
   }
 
   claim @keeps_callers(old self, [address])
-  claim @callers.get(address) is some(seen) and seen.last_seen == now
+  claim @callers.get(address) is some(seen) and seen.last_seen == max(now, @last_check else now)
   claim if not (old @callers).has(address) {
     @callers[address].is_health_checker == policy.is_health_checker(address)
   }
 
+  // A caller who is here has missed nothing, whatever the date is. Each check leaves the watched
+  // days in its past.
+  claim if @last_check is some(checked) and every day in @watched.days { day < day_of(checked) } {
+    known = @callers[address]
+    every habit in known.habits { habit.missed_since(day_of(known.last_seen), @watched) == 0 }
+  }
+
+  // The date may be set back and put right between two checks, which then notice nothing.
+  seen_at = max(now, @last_check else now)
   is_health_checker = policy.is_health_checker(address)
-  edit seen = @callers.get_or_insert(address, Caller.new(now, is_health_checker))
-  is_new_visit = seen.see(now, @watched)
+  edit seen = @callers.get_or_insert(address, Caller.new(seen_at, is_health_checker))
+  is_new_visit = seen.see(seen_at, @watched)
   if is_health_checker { return false }
 
   had_progress = @progress.quiet > 0s or @progress.phase is not :running
@@ -99,7 +108,7 @@ pub fn History.add_call(edit self, address: Addr, now: Moment, policy: Policy) -
 
   claim @keeps_callers(old self, [address])
   claim @callers.get(address) is some(seen)
-    and seen.last_seen == now
+    and seen.last_seen == max(now, @last_check else now)
     and seen.calls == ((old @callers).get(address)?.calls else 0) + 1
 
   must_be_saved = @see(address, now, policy)

@@ -126,6 +126,20 @@ test "visits that were due in an absence aren't missed" {
   expect story.days_until_unused() >= 23
 }
 
+test "a caller isn't gone because the date was wrong for the moment of its last call" {
+  var story = after_weekly_calls(user())
+  for _ in 0..3 {
+    story.watch(7)
+    story.call(user())
+  }
+
+  // The date is right again by the next check, so the watch isn't broken.
+  story.watch(7)
+  _ = story.history.add_call(user(), each(noon(story.today - 35), Moment.epoch()), story.policy)
+  story.watch(2)
+  expect story.history.callers[user()].missed_visits(story.history.watched) == 0
+}
+
 test "a call takes the verdict back" {
   var story = Story.new()
   _ = story.days_until_unused()
