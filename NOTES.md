@@ -3,6 +3,7 @@
 ## Open questions
 - **Should a short restart excuse a visit?** An expected visit counts as missed only if the retirer watched all the days on which it might have come: 3 for a weekly habit, and 7 for a monthly one. That's the strict reading of SPEC.md. But on a machine that reboots every week, a service with a monthly caller is then never declared unused.
 - **What about quarterly and yearly callers?** SPEC.md names weekly and monthly habits, so only those are learned. Other callers are protected by the quiet period and the trials alone, which take about three months by default.
+- **What does taking a port out of the config mean?** It's taken to mean that the port no longer matters, so its regular callers go on missing their visits. If they still reach the service some other way, the retirer can't know.
 
 ## Rules that must always hold
 1. Time when the retirer wasn't watching never counts as quiet, as part of a trial, or as a missed visit.
@@ -27,6 +28,6 @@
 - A start is retried until a backend port answers. A caller waits for up to twice `command_timeout`, and then its call is tried anyway.
 - A stopped service that something else starts, even a reboot, starts over.
 - A service that goes down by itself isn't started for a caller, unless the retirer's last stop was never seen to finish.
-- A service starts over if the config gives it a new port to listen on, or no longer lists one of its past callers as a health checker. Asking for more trials or missed visits can take a verdict back.
+- A service starts over if the config gives it a new port to listen on, or no longer lists one of its past callers as a health checker. After a new port, its regular callers have to miss their visits anew. Asking for more trials or missed visits can take a verdict back.
 - A user's call is saved before it's relayed, if it ends a quiet spell or is that caller's first of the day. A slow disk holds it up for a second at most. Other changes reach the report within 12 checks.
 - The retirer doesn't start if a port is taken, a history is damaged or another retirer has the data folder.

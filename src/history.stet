@@ -24,10 +24,8 @@ pub type History {
   claim every method except [see, add_call, pass_time, apply] { identical(@callers, old @callers) }
 
   // Only a check earns anything, asks for a stop or retires the service.
-  claim every method except [pass_time] {
-    identical(@watched, old @watched) and @last_check == old @last_check
-  }
-
+  claim every method except [pass_time] { @last_check == old @last_check }
+  claim every method except [pass_time, listen_at] { identical(@watched, old @watched) }
   claim every method except [pass_time] {
     has_same_standing(old @progress, @progress)
       or has_started_over(old @progress, @progress) and @progress.is_disturbed
@@ -252,16 +250,21 @@ pub fn History.apply(edit self, policy: Policy) {
   if @progress.phase is :retired and not @is_unused(policy) { @progress.restart() }
 }
 
-// A port that's new in the config wasn't being watched, so the service may not have been quiet.
+// A port that's new in the config wasn't being watched, so the service may not have been quiet, and
+// its callers may not have missed their visits.
 pub fn History.listen_at(edit self, take ports: Set<Text>) {
   claim @ports == old ports
   claim if (old @ports).has_all(old ports) {
-    @progress == old @progress
+    @progress == old @progress and identical(@watched, old @watched)
   } else {
-    has_started_over(old @progress, @progress)
+    has_started_over(old @progress, @progress) and @watched.days.is_empty()
   }
 
-  if not @ports.has_all(ports) { @progress.start_over() }
+  if not @ports.has_all(ports) {
+    @progress.start_over()
+    @watched = WatchedDays.new()
+  }
+
   @ports = ports
 }
 

@@ -140,6 +140,14 @@ test "a caller isn't gone because the date was wrong for the moment of its last 
   expect story.history.callers[user()].missed_visits(story.history.watched) == 0
 }
 
+test "visits to a port that was out of the config aren't missed" {
+  var story = after_weekly_calls(user())
+  story.history.listen_at(Set.of([":80"]))
+  story.watch(30)
+  story.history.listen_at(Set.of([":80", ":443"]))
+  expect story.history.callers[user()].missed_visits(story.history.watched) == 0
+}
+
 test "a call takes the verdict back" {
   var story = Story.new()
   _ = story.days_until_unused()
