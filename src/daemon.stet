@@ -58,6 +58,9 @@ fn stand_watch(service: Service, doors: [Door], folder: Path) {
 fn read_clocks() -> Reading { Reading { date: Clock.now(), steady: Clock.monotonic() } }
 
 fn keep_time(service: Service) {
+  claim before Watch.check(_, _, interval) { interval == service.check_every }
+  claim before Station.pass_time(check) { last Watch.check(_, _, _) returned check }
+
   var watch = Watch.begin(read_clocks()), checks = 0
   loop {
     now = read_clocks()
@@ -79,6 +82,13 @@ fn keep_saved(service: Service, folder: Path) {
 }
 
 fn save(service: Service, folder: Path) {
+  // Whatever happened while the disk was busy isn't taken for saved.
+  claim before Station.confirm_saved(revision) {
+    last Station.snapshot() returned taken
+      and taken.revision == revision
+      and store.save(_, _, taken.encoded) returned _
+  }
+
   snapshot = Station.snapshot()
   store.save(folder, service, snapshot.encoded) catch e {
     if tasks.is_canceled() { return }

@@ -5,7 +5,9 @@ import ./caller { Caller }
 import ./habits
 import ./policy { Policy }
 import ./progress { Progress }
-import ./rules { can_follow, has_same_standing, has_same_trials, has_started_over }
+import ./rules {
+  can_follow, has_same_standing, has_same_trials, has_something_to_lose, has_started_over,
+}
 import ./watch { Check, WatchedDays, day_of }
 
 pub type History {
@@ -71,6 +73,7 @@ pub fn History.see(edit self, address: Addr, now: Moment, policy: Policy) -> Boo
     has_started_over(old @progress, @progress)
   }
 
+  claim if not policy.is_health_checker(address) and has_something_to_lose(old @progress) { result }
   claim @keeps_callers(old self, [address])
   claim @callers.get(address) is some(seen) and seen.last_seen == max(now, @last_check else now)
   claim if not (old @callers).has(address) {

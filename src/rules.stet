@@ -25,6 +25,11 @@ pub spec fn has_same_standing(before: Progress, after: Progress) -> Bool {
     }
 }
 
+// A crash that forgot a user's call would leave the service with something that it hadn't earned.
+pub spec fn has_something_to_lose(progress: Progress) -> Bool {
+  progress.quiet > 0s or progress.phase is not :running
+}
+
 // No stage is skipped on the way to retirement, and the only way back is to be started.
 pub spec fn can_follow(before: Phase, after: Phase) -> Bool {
   after == before or match after {

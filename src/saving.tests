@@ -38,7 +38,30 @@ test "a user who got an answer is never forgotten in a crash" {
   })
 }
 
-type Absence = stopped | killed | frozen | asleep | date_set_back | disk_full
+test "a call that ends a quiet spell survives a power cut, even if it isn't the day's first" {
+  play(() => {
+    expect call("desk") == "hello"
+    wait(50s)
+    expect saved().progress.quiet > 40s and call("desk") == "hello"
+    power_loss()
+    expect saved().progress.quiet == 0s and saved_calls("desk") == 2
+  })
+}
+
+test "users who call together are each saved before they get an answer" {
+  play(() => {
+    set_disk_fault(:slow(50ms))
+    machines = ["desk", "laptop", "phone"]
+    simulate(only: [], () => tasks.each_index(machines.size, index => {
+      _ = tasks.sleep(30ms * index)
+      expect call(machines[index]) == "hello" and saved_calls(machines[index]) == 1
+    }))
+
+    set_disk_fault(:ok)
+  })
+}
+
+type Absence = stopped | killed | frozen | briefly_frozen | asleep | date_set_back | disk_full
 
 test "time when the retirer wasn't watching isn't quiet" {
   play(() => {
@@ -57,6 +80,10 @@ test "time when the retirer wasn't watching isn't quiet" {
       :frozen => {
         main_host().pause(5m)
         wait(5m)
+      }
+      :briefly_frozen => {
+        main_host().pause(4s)
+        wait(4s)
       }
       :asleep => move_clock(1000h)
       :date_set_back => move_clock(-1000h)

@@ -5,7 +5,7 @@ import tasks
 import ./history { History, Outcome }
 import ./policy { Policy }
 import ./progress { Progress }
-import ./rules { has_started_over }
+import ./rules { has_something_to_lose, has_started_over }
 import ./watch { Check }
 
 pub shared port Station = State {
@@ -53,6 +53,15 @@ pub type State {
     every address, _ in old @history.callers { @history.callers.has(address) }
   }
 
+  // A new phase is always due to be saved, and only a finished save counts as one.
+  claim every method {
+    @wanted_revision >= old @wanted_revision
+      and (@history.progress.phase == old @history.progress.phase
+        or @wanted_revision > old @wanted_revision)
+  }
+
+  claim every method except [confirm_saved] { @saved_revision == old @saved_revision }
+
 pub fn State.new(policy: Policy, take history: History) -> State {
   State { policy, history, changes: tasks.Notify.new() }
 }
@@ -60,19 +69,23 @@ pub fn State.new(policy: Policy, take history: History) -> State {
 // This is woken whenever the phase changes, there's something to save, or a save has ended.
 fn State.changes(self) -> tasks.Notify { @changes }
 
-// A user ends the quiet, and the rest of that check's time won't count. A health checker doesn't.
+// A user ends the quiet, which has to be saved, and the rest of that check's time won't count. A
+// health checker changes nothing.
 spec fn has_noted(before: State, after: State, address: Addr) -> Bool {
   if before.policy.is_health_checker(address) {
     after.history.progress == before.history.progress
   } else {
     has_started_over(before.history.progress, after.history.progress)
       and after.history.progress.is_disturbed
+      and if has_something_to_lose(before.history.progress) {
+        after.wanted_revision > before.wanted_revision
+      }
   }
 }
 
 fn State.arrive(edit self, address: Addr) -> Visit {
   claim has_noted(old self, self, address)
-  claim @connections.get(result.id) == address
+  claim @connections.get(result.id) == address and result.revision == @wanted_revision
   claim every id, open in old @connections { @connections.get(id) == open }
 
   if @history.add_call(address, Clock.now(), @policy) { @request_save() }
@@ -117,15 +130,23 @@ fn State.request_save(edit self) {
 // The revision that has every change that has to be saved so far.
 fn State.revision(self) -> Int { @wanted_revision }
 
-fn State.is_saved(self, revision: Int) -> Bool { @saved_revision >= revision }
+fn State.is_saved(self, revision: Int) -> Bool {
+  claim result == (revision <= @saved_revision)
+
+  @saved_revision >= revision
+}
 
 fn State.needs_save(self) -> Bool { not @is_saved(@wanted_revision) }
 
 fn State.snapshot(self) -> Snapshot {
+  claim result.revision == @wanted_revision and result.encoded == bytes.encode(@history)
+
   Snapshot { revision: @wanted_revision, encoded: bytes.encode(@history) }
 }
 
 fn State.confirm_saved(edit self, revision: Int) {
+  claim @saved_revision == revision
+
   @saved_revision = revision
   @report_disk(:working)
 }
