@@ -11,6 +11,9 @@ const probe_pause = 100ms
 type Probe = answers | silent | unknown
 
 fn probe(route: Route) -> Probe {
+  claim (result is :answers) == Net.connect(_, _) returned :ok(_)
+  claim if result is :silent { Net.connect(_, _) returned :refused(_) | :timed_out }
+
   match tasks.limit_waits(
     probe_timeout,
     () => Net.connect(route.backend.host, route.backend.port),
@@ -28,6 +31,10 @@ pub fn shows_life(service: Service) -> Bool { probe_all(service).has(:answers) }
 
 // Returns true once the command has succeeded and every port has fallen silent.
 pub fn stop(service: Service) -> Bool {
+  claim if result {
+    run(_, _, _) returned true and last wait_for_ports(_, :silent, _) returned true
+  }
+
   deadline = Clock.monotonic() + service.command_timeout
   if not run(service, "stop", service.stop) { return false }
   if wait_for_ports(service, :silent, deadline) { return true }
@@ -38,6 +45,10 @@ pub fn stop(service: Service) -> Bool {
 // Returns whether the service can take calls. One port is enough in the end, so that a broken one
 // doesn't hold up the others' callers. The command may fail because the service is already running.
 pub fn start(service: Service) -> Bool {
+  claim if result {
+    last wait_for_ports(_, :answers, _) returned true or last shows_life(_) returned true
+  }
+
   deadline = Clock.monotonic() + service.command_timeout
   if not run(service, "start", service.start) { return shows_life(service) }
   if wait_for_ports(service, :answers, deadline) { return true }
@@ -46,6 +57,10 @@ pub fn start(service: Service) -> Bool {
 }
 
 fn wait_for_ports(service: Service, wanted: Probe, deadline: MonotonicTime) -> Bool {
+  claim if result {
+    last probe_all(_) returned all and every found in all { found == wanted }
+  }
+
   while not probe_all(service).all(found => found == wanted) {
     if Clock.monotonic() >= deadline or tasks.sleep(probe_pause) is not :woke { return false }
   }

@@ -39,7 +39,13 @@ pub shared port Payroll = FakePayroll {
   set_quirk,
 }
 
-pub type Quirk = well_behaved | stop_fails | stop_does_nothing | stop_hangs | start_fails
+pub type Quirk =
+  | well_behaved
+  | stop_fails
+  | stop_does_nothing
+  | stop_hangs
+  | start_fails
+  | start_does_nothing
 
 pub type FakePayroll {
   changes: tasks.Notify,
@@ -74,7 +80,7 @@ fn shell() -> u8 {
   if tasks.sleep(1s) is not :woke { return 1 }
   match (line.text(), Payroll.quirk()) {
     ("halt", :stop_fails) | ("boot", :start_fails) => return 1
-    ("halt", :stop_does_nothing) => {}
+    ("halt", :stop_does_nothing) | ("boot", :start_does_nothing) => {}
     ("halt", :stop_hangs) => {
       Payroll.set_up(false)
       _ = tasks.sleep(1h)

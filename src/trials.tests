@@ -1,7 +1,8 @@
 // Scenes about stopping services and waking them.
+import net
 import tasks
 import server/scenarios {
-  becomes_true, consistently, send_sigterm, set_disk_fault, start, wait, write_file,
+  becomes_true, consistently, kill, send_sigterm, set_disk_fault, start, wait, write_file,
 }
 import ./stage {
   FakePayroll, Payroll, Quirk, brisk, call, play, report, saved, saved_caller, stay_connected,
@@ -121,6 +122,26 @@ test "a user wakes a service whose stop took effect after it was given up on" {
   })
 }
 
+test "a stop that a crash cut short isn't taken up again, and the service is started" {
+  play(() => {
+    wait_for_commands("halt")
+    kill()
+    start([])
+    wait(5s)
+    expect Payroll.commands() == "halt boot" and Payroll.is_up()
+  })
+}
+
+test "a user who calls while the stop is being saved prevents it" {
+  play(() => {
+    wait(55s)
+    set_disk_fault(:slow(2s))
+    wait(6s)
+    expect call("desk") == "hello" and Payroll.commands() == "boot"
+    set_disk_fault(:ok)
+  })
+}
+
 test "a service that its owners took down is left down" {
   play(() => {
     wait(each(10s, 90s))
@@ -151,6 +172,31 @@ test "a caller isn't kept waiting forever by a service that never starts" {
     wait(70s)
     Payroll.set_quirk(:start_fails)
     expect call("desk") is none
+  })
+}
+
+test "a start command that fails is enough, if the service is running" {
+  play(() => {
+    wait(70s)
+    Payroll.set_quirk(:start_fails)
+    Payroll.set_up(true)
+    wait(10s)
+    expect Payroll.commands() == "halt boot" and saved().progress.phase is :running
+  })
+}
+
+test "a start command that succeeds is run again, if no port opens" {
+  play(() => {
+    wait(70s)
+    Payroll.set_quirk(:start_does_nothing)
+    (answer, _) = tasks.all(
+      () => call("desk"),
+      () => {
+        wait(5s)
+        Payroll.set_quirk(:well_behaved)
+      },
+    )
+    expect answer == "hello" and Payroll.commands() == "halt boot boot"
   })
 }
 
@@ -205,6 +251,39 @@ test "a call to any of a service's ports keeps it in use" {
     }
 
     expect Payroll.commands() == ""
+  })
+}
+
+fn with_second_backend() -> Text {
+  brisk.replace(`"ports": [`, `"ports": [{ "listen": ":7000", "backend": "127.0.0.1:9001" }, `)
+}
+
+// The commands have no effect on this port.
+fn while_second_backend_answers(scene: fn()) {
+  listener = net.listen("127.0.0.1", 9001)
+  tasks.cancel_when(() => tasks.workers(() => listener.next_client(), _ => {}), scene)
+}
+
+test "a stop that leaves one port open is no trial" {
+  play(with_second_backend(), () => while_second_backend_answers(() => {
+    wait_for_commands("halt boot halt boot")
+    expect saved().progress.trials_passed == 0
+  }))
+}
+
+test "a service starts over if even one of its ports answers in a trial" {
+  play(with_second_backend(), () => {
+    wait(70s)
+    expect saved().progress.phase is :on_trial
+    while_second_backend_answers(() => wait(5s))
+    expect Payroll.is_up() and saved().progress.quiet < 5s
+  })
+}
+
+test "a port that stays shut doesn't keep a woken service's other callers out" {
+  play(with_second_backend(), () => {
+    wait(70s)
+    expect call("desk") == "hello" and Payroll.commands() == "halt boot"
   })
 }
 

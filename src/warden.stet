@@ -10,6 +10,17 @@ const first_retry = 1s
 const slowest_retry = 1m
 
 pub fn follow_phases(service: Service) {
+  claim never uses control.stop except [stop]
+
+  // A trial only begins, and a waiting user is only let through, once the command has worked.
+  claim before Station.add_outcome(outcome) {
+    if outcome is :stopped { last control.stop(_) returned true }
+  }
+
+  claim before Station.add_outcome(outcome) {
+    if outcome is :started { last control.start(_) returned true }
+  }
+
   while not tasks.is_canceled() {
     match Station.progress().phase {
       :running => wait_for_end_of(:running)
@@ -31,6 +42,7 @@ fn wait_for_end_of(phase: Phase) {
 fn stop(service: Service) {
   // The service is never stopped unless the next run would know to start it again.
   claim before control.stop(_) { last is_stop_saved() returned true }
+  claim after control.stop(_) returned true { Station.add_outcome(:stopped) called }
 
   if is_stop_saved() and control.stop(service) {
     Station.add_outcome(:stopped)
@@ -45,6 +57,11 @@ fn stop(service: Service) {
 
 // Waits for the save. It's false if that fails, or if a user calls meanwhile.
 fn is_stop_saved() -> Bool {
+  claim if result {
+    (last Station.revision() returned revision and last Station.is_saved(revision) returned true)
+      and (last Station.progress() returned progress and progress.phase is :stopping)
+  }
+
   revision = Station.revision()
   _ = Station.changes().wait_until(() => {
     Station.is_saved(revision)
