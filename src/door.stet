@@ -25,6 +25,15 @@ pub fn Door.answer_calls(self, service: Service) {
 }
 
 fn answer(service: Service, route: Route, caller: net.Conn) {
+  // No call goes unseen, even if the service is down.
+  claim Station.arrive.calls.size == 1
+  claim before connect(_) { Station.arrive(_) called }
+
+  // A health checker's call has nothing started, even if it's refused.
+  claim before Station.add_outcome(_) {
+    last Station.arrive(from) returned _ and not service.policy.is_health_checker(from)
+  }
+
   // A call that ends before it's relayed, even by a crash, mustn't look like an empty answer.
   Net.reset_on_close(caller)
 

@@ -112,12 +112,15 @@ test "a stop that doesn't work is undone, and is no trial" {
   })
 }
 
-test "a user wakes a service whose stop took effect after it was given up on" {
+test "a user, and no health checker, wakes a service whose stop took effect after it was given up on" {
   play(() => {
     Payroll.set_quirk(:stop_does_nothing)
     wait_for_commands("halt boot")
     wait(3s)
     Payroll.set_up(false)
+    expect call("monitor") is none
+    wait(3s)
+    expect Payroll.commands() == "halt boot"
     expect call("desk") == "hello" and Payroll.commands() == "halt boot boot"
   })
 }
@@ -171,7 +174,9 @@ test "a caller isn't kept waiting forever by a service that never starts" {
   play(() => {
     wait(70s)
     Payroll.set_quirk(:start_fails)
+    began = Clock.monotonic()
     expect call("desk") is none
+    expect 20s <= Clock.monotonic() - began < 21s
   })
 }
 

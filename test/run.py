@@ -26,7 +26,7 @@ def reset(connection):
 
 
 def serve_backend():
-    """The service. It echoes, breaks off on "crash", and notes how an "upload" ends."""
+    """The service. It echoes, unless it's sent "crash", "upload" or "refuse"."""
     def take_upload(client):
         client.sendall(b"go on")
         ending = "broken" if is_reset(client.makefile("rb").read) else "finished"
@@ -41,6 +41,10 @@ def serve_backend():
                     return reset(client)
                 if chunk == b"upload":
                     return take_upload(client)
+                if chunk == b"refuse":
+                    client.sendall(b"go on")
+                    time.sleep(0.1)  # The relay is stuck writing to it by then.
+                    return client.sendall(b"too large")
                 client.sendall(chunk)
 
     signal.alarm(300)  # It ends by itself, even if the test is killed.
@@ -181,6 +185,22 @@ def test_only_a_finished_upload_looks_finished():
         assert ending_of_upload(lambda _: process.kill()) == "broken"
 
 
+def test_the_answer_to_a_refused_upload_is_passed_on():
+    def upload(connection):
+        with contextlib.suppress(OSError):
+            while True:
+                connection.sendall(bytes(1 << 16))
+
+    for _ in range(10):
+        with connect() as connection:
+            connection.sendall(b"refuse")
+            assert connection.recv(5) == b"go on"
+            uploader = threading.Thread(target=upload, args=(connection,))
+            uploader.start()
+            assert connection.recv(100) == b"too large"
+            uploader.join()
+
+
 def test_many_callers():
     at_once = min(2000, resource.getrlimit(resource.RLIMIT_NOFILE)[0] // 4)
     sources = [f"127.1.{index // 250}.{index % 250 + 1}" for index in range(10_000)]
@@ -206,6 +226,7 @@ def main():
         with retirer("1h"):
             test_a_large_stream_to_a_slow_reader()
             test_a_broken_connection_is_passed_on()
+            test_the_answer_to_a_refused_upload_is_passed_on()
             test_many_callers()
     finally:
         subprocess.run(STOP, shell=True)
