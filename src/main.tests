@@ -47,6 +47,7 @@ test "a config with a mistake is refused, with the reason" {
     ("payroll", "../payroll", "lower-case letters"),
     (":8090", "8090", "isn't HOST:PORT"),
     (":8090", ":0", "can't be 0"),
+    ("127.0.0.1:9000", "9000", "isn't HOST:PORT"),
     ("9000", "8090", "the retirer itself listens"),
     ("halt", " ", "needs both"),
     (route, "", "has none"),

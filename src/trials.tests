@@ -248,6 +248,20 @@ test "a service that's given a new port starts over, since that wasn't being wat
   })
 }
 
+test "a config that asks for more takes the verdict back" {
+  play(() => {
+    wait(170s)
+    expect is_ready()
+    (from, to, trials_kept) = each((`"trials": 2`, `"trials": 3`, 2), (`, "127.0.0.1"]`, "]", 0))
+    send_sigterm()
+    write_file("retirer.json", brisk.replace(from, to))
+    expect not is_ready()
+    start([])
+    wait(5s)
+    expect Payroll.is_up() and saved().progress.trials_passed == trials_kept
+  })
+}
+
 test "a call to any of a service's ports keeps it in use" {
   play(with_second_port(), () => {
     for _ in 0..4 {

@@ -1,0 +1,58 @@
+import system { FakeDisk }
+
+with Fs, Disk, FileInfo, FileControl = FakeDisk.new()
+
+// The policy of a service, given what the file says for all services and for that one.
+fn policy_of(common: Str, own: Str) -> Policy {
+  text = `{ `
+    + common
+    + ` "services": [{ `
+    + own
+    + ` "name": "a", "stop": "x", "start": "y",`
+    + ` "ports": [{ "listen": ":1", "backend": "old:2" }] }] }`
+  Fs.files["c.json"] = text.into_bytes()
+  settings.load(() => read("c.json"))[0].policy
+}
+
+fn networks(text: Str) -> List<addr.Net> {
+  text.words().map(word => addr.parse_net(word) else panic("not a network"))
+}
+
+const every_setting = `"policy": { "health_checkers": ["10.0.9.0/24"], "quiet_period": "1h",`
+  + ` "first_trial": "2h", "between_trials": "3h", "trials": 4, "missed_visits": 5 },`
+
+fn as_every_setting_says() -> Policy {
+  Policy {
+    health_checkers: networks("10.0.9.0/24"),
+    quiet_period: 1h,
+    first_trial: 2h,
+    between_trials: 3h,
+    trials: 4,
+    missed_visits: 5,
+  }
+}
+
+test "the defaults are those in the README" {
+  expect policy_of(each("", `"policy": {},`), each("", `"policy": {},`)) == Policy {
+    health_checkers: [],
+    quiet_period: 24h * 35,
+    first_trial: 24h * 7,
+    between_trials: 24h,
+    trials: 3,
+    missed_visits: 3,
+  }
+}
+
+test "each setting is taken from the common policy, or from the service's own" {
+  (common, own) = each((every_setting, ""), (every_setting, `"policy": {},`), ("", every_setting))
+  expect policy_of(common, own) == as_every_setting_says()
+}
+
+test "a service's policy overrides the common one, but adds to its health checkers" {
+  own = `"policy": { "health_checkers": ["10.1.1.1", "fd00::1"], "missed_visits": 9 },`
+  expect policy_of(every_setting, own) == Policy {
+    ..as_every_setting_says(),
+    health_checkers: networks("10.0.9.0/24 10.1.1.1/32 fd00::1/128"),
+    missed_visits: 9,
+  }
+}
