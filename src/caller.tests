@@ -1,3 +1,4 @@
+import time
 import ./dates { day, noon, watched_days }
 
 test "a monthly habit outlasts 126 days with other calls, and no more" {
@@ -27,4 +28,29 @@ test "a caller with two habits has to miss enough visits of each" {
   expect caller.is_expected(almost, 3) and caller.missed_visits(almost) == 2
   enough = watched_days(first, day("2027-06-18"))
   expect not caller.is_expected(enough, 3) and caller.missed_visits(enough) == 3
+}
+
+type Shift = Int where -3 <= it <= 3
+type Shifts = List<Shift> where it.size <= 8
+type Start = Int where 0 <= it < 400
+
+test "a caller that comes early or late, but keeps coming, is always expected" (
+  start: Start,
+  shifts: Shifts,
+  is_monthly: Bool,
+) {
+  first = day("2027-01-01") + start
+  var caller = Caller.new(noon(first), false)
+  for index, shift in [0, 0, 0] + shifts.map(shift => Int(shift)) {
+    visit = if is_monthly {
+      due = time.Date.from_day_number(first).plus_months(index) else panic("too far off")
+      due.day_number() + shift
+    } else {
+      first + 7 * index + shift.sign()
+    }
+
+    watched = watched_days(first, visit - 1)
+    if index >= 3 { expect caller.is_expected(watched, 2) }
+    _ = caller.see(noon(visit), watched)
+  }
 }

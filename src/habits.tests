@@ -115,3 +115,46 @@ test "stray visits and outages never leave a regular caller without a habit" (
   visits = regular + strays.map(at => Day(monday() + at))
   expect not habits_of(visits, breaks.map(at => monday() + at)).is_empty()
 }
+
+test "visits are due when a plain calendar says so, in leap years too" {
+  var today = day("2027-01-01"), weekday = 5
+  for year in 2027..=2028 {
+    february = if year == 2028 { 29 } else { 28 }
+    for length in [31, february, 31, 30, 31, 30, 31, 31, 30, 31, 30, 31] {
+      for date in 1..=length {
+        for wanted in 1..=7 {
+          expect Habit.weekly(wanted).is_due(today) == (weekday == wanted)
+        }
+
+        for wanted in 1..=31 {
+          expect Habit.monthly(wanted).is_due(today) == (date == min(wanted, length))
+        }
+
+        today += 1
+        weekday = weekday % 7 + 1
+      }
+    }
+  }
+}
+
+test "any three visits within a day of one weekday are a weekly habit" {
+  watched = whole_year()
+  due = monday() + each(0..7)
+  visits = [due + each(-1..=1), due + 7 + each(-1..=1), due + 14 + each(-1..=1)]
+  expect learn(Set.of(visits.map(visit => Day(visit))), watched) is [:weekly(_)]
+}
+
+test "any two visits within three days of one date are a monthly habit" {
+  watched = whole_year()
+  (first, second) = each(("01", "02"), ("02", "03"), ("03", "04"), ("04", "05"))
+  for date in 1..=31 {
+    for (one, other) in [(-3, -3), (-3, 3), (3, -3), (3, 3)] {
+      visits = [Day(on_date(first, date) + one), Day(on_date(second, date) + other)]
+      expect learn(Set.of(visits), watched) is [:monthly(_)]
+    }
+  }
+}
+
+fn on_date(month: Str, date: time.Day) -> Day {
+  time.Date.from_day_number(day("2027-{month}-01")).with_day(date).day_number()
+}

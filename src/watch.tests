@@ -56,3 +56,8 @@ test "days come again if the date was set back while the retirer was down" {
   watched.add(watch.check(reading(tick, tick), 5s))
   expect watched.covers(first - 5, first - 1) and watched.days.size == 5
 }
+
+test "a day runs from midnight to midnight in UTC" {
+  expect day_of(at("2027-03-01T00:00:00Z")) == day("2027-03-01")
+  expect day_of(at("2027-03-01T23:59:59.999Z")) == day("2027-03-01")
+}
