@@ -112,12 +112,13 @@ test "a stop that doesn't work is undone, and is no trial" {
   })
 }
 
-test "a user, and no health checker, wakes a service whose stop took effect after it was given up on" {
+test "only a user wakes a service whose stop took effect after it was given up on" {
   play(() => {
     Payroll.set_quirk(:stop_does_nothing)
     wait_for_commands("halt boot")
     wait(3s)
     Payroll.set_up(false)
+    wait(1s)  // Its port has closed by then, so the checker is refused.
     expect call("monitor") is none
     wait(3s)
     expect Payroll.commands() == "halt boot"
@@ -285,6 +286,8 @@ fn while_second_backend_answers(scene: fn()) {
 
 test "a stop that leaves one port open is no trial" {
   play(with_second_backend(), () => while_second_backend_answers(() => {
+    wait_for_commands("halt")
+    expect consistently(9s, () => saved().progress.phase is :stopping)
     wait_for_commands("halt boot halt boot")
     expect saved().progress.trials_passed == 0
   }))
