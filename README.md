@@ -55,27 +55,45 @@ A service's `policy` overrides the common one, except that its health checkers a
 
 `stop` and `start` are run by `sh -c`. They have to return, and be safe to repeat. A service stays as it is when the retirer exits or it's taken out of the config, so **start a stopped service yourself if you give up on retiring it.** Restart the retirer to take up a changed config.
 
-The exit code is 2 for a mistake in the arguments or the config, and 1 for any other failure. NOTES.md has the finer rules, and two open questions.
+The exit code is 2 for a mistake in the arguments or the config, and 1 for any other failure. NOTES.md has the finer rules, and the open questions.
 
 ## What's proved
 
-These are about the functions that make the decisions.
+Each proof is about one call of a function, or about every method of a service's history. That the tasks make those calls when they should, and what happens across a crash, is only tested.
 
-- A check counts no time if it's over 2 seconds late, or the two clocks disagree by more than that. Quiet time and trial time grow by no more than the check counted.
-- A user's call or open connection sets the quiet time and the trials back to nothing, and marks a stopped service to be started. A health checker's changes none of those.
-- A check only marks a service to be stopped if no user is connected and its quiet period is over.
-- A trial is only passed by being stopped for the first trial's length, and twice as long as in the last one.
-- The services that are ready for removal are exactly those that were left stopped after enough trials, and whose users have missed enough visits of every habit that was found. A visit is missed only if the caller hasn't called since, and each day that it could have come on was watched from start to end.
+**Which time counts**
+- A check counts no time if it's over 2 seconds late, or the two clocks disagree by more than that. Quiet time and trial time grow only at a check, and by no more than it counted.
+- A day counts as watched only if one unbroken watch began before it and lasted beyond it. After a check, no day from then on counts, whatever was done to the date. A new port has them all forgotten.
+
+**Users and health checkers**
+- Every connection that's answered is noted before the service is contacted, and stays on the list of open ones until it's reported to have ended.
+- A user's call, open connection or hanging up sets the quiet time and the trials back to nothing, and marks a stopped service to be started. A health checker's changes none of those, even if the service refuses it.
+- The history never drops a caller. Only a caller's own connections change what's known of its calls, and its latest 128 days with a call are kept. Its habits are only ever replaced by those found in these days. Finding them is only tested.
+
+**Trials**
+- A check marks a running service to be stopped exactly when no user is connected, its quiet period is over, and it has run quietly for `between_trials`.
+- A trial begins exactly when a service that's so marked is reported stopped. That's only reported once the stop command has succeeded and the ports were found silent. Trying all of the ports is only tested.
+- The stop command is only run after the mark was found to be saved and still in force. Only a finished save counts, and only for what was in it.
+- A trial is passed exactly when it has lasted for the first trial's length, and twice as long as the last one. A service is only retired at the end of one.
+
+**The verdict**
+- The services that are ready for removal are exactly those that were left stopped after enough trials, and whose users have missed enough visits of every habit that was found. A visit is missed only if the caller hasn't called since, and each day that it could have come on was watched from start to end. The days on which a visit is due are only tested.
+
+**Relaying**
+- Before any byte is relayed, both connections are set to be reset when they close. One side is only told that the other has finished if it has, and every write to that side succeeded. That the bytes are the same is only tested.
 
 ## What's only tested
 
-Finding habits and the days on which they're due, reading the config, wording the report, and all that touches the system: relaying, saving, and running the commands when the decisions say so. The tests run the real program on a simulated machine, through months of calls, crashes, power cuts, full disks and changes of date. test/run.py uses real sockets and commands, with a 256 MB stream and 10,000 callers.
+Besides the above: that a waiting user is let through once the service is up, that a start is retried, that no time counts while saves fail, reading the config and the saved history, and wording the report. The tests run the real program on a simulated machine, through months of calls, crashes, power cuts, full disks and changes of date, and through generated stories that mix calls, outages and changes of date. test/run.py uses real sockets and commands, with broken uploads, a 256 MB stream and 10,000 callers.
+
+The config and a saved history are checked when they're read. Indexes and arithmetic that the compiler can't prove safe are checked as the program runs, and nothing proves that it never panics.
 
 ## The code
 
 | In src/ | What it has |
 |-|-|
 | watch, habits, caller, policy, progress, history | The rules, which use no ports |
+| rules | The terms that the claims are written in |
 | daemon, station | Each service's tasks, and the state that they share |
 | door, relay | Answering and relaying calls |
 | warden, control | Stopping and starting |
