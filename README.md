@@ -63,7 +63,7 @@ Each proof is about one call of a function, or about every method of a service's
 
 **Which time counts**
 - A check counts no time if it's over 2 seconds late, or the two clocks disagree by more than that. Quiet time and trial time grow only at a check, and by no more than it counted.
-- A day counts as watched only if one unbroken watch began before it and lasted beyond it. After a check, no day from then on counts, whatever was done to the date. A new port has them all forgotten.
+- A day counts as watched only if one unbroken watch began before it and lasted beyond it. After a check, only the days before its date count, whatever was done to the date. A new port has them all forgotten.
 
 **Users and health checkers**
 - Every connection that's answered is noted before the service is contacted, and stays on the list of open ones until it's reported to have ended.
@@ -80,11 +80,11 @@ Each proof is about one call of a function, or about every method of a service's
 - The services that are ready for removal are exactly those that were left stopped after enough trials, and whose users have missed enough visits of every habit that was found. A visit is missed only if the caller hasn't called since, and each day that it could have come on was watched from start to end. The days on which a visit is due are only tested.
 
 **Relaying**
-- Before any byte is relayed, both connections are set to be reset when they close. One side is only told that the other has finished if it has, and every write to that side succeeded. That the bytes are the same is only tested.
+- Before anything is relayed to either side, its connection is set to be reset when it closes. One side is only told that the other has finished if it has, and every write to that side succeeded. That the bytes are the same is only tested.
 
 ## What's only tested
 
-Besides the above: that a waiting user is let through once the service is up, that a start is retried, that no time counts while saves fail, reading the config and the saved history, and wording the report. The tests run the real program on a simulated machine, through months of calls, crashes, power cuts, full disks and changes of date, and through generated stories that mix calls, outages and changes of date. test/run.py uses real sockets and commands, with broken uploads, a 256 MB stream and 10,000 callers.
+Besides the above: that a waiting user is let through once the service is up, that a start is retried, that no time counts while saves fail, reading the config, writing and reading the saved history, and wording the report. The tests run the real program on a simulated machine, through months of calls, crashes, power cuts, full disks and changes of date, and through generated stories that mix calls, outages and changes of date. test/run.py uses real sockets and commands, with broken uploads, a 256 MB stream and 10,000 callers.
 
 The config and a saved history are checked when they're read. Indexes and arithmetic that the compiler can't prove safe are checked as the program runs, and nothing proves that it never panics.
 

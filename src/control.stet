@@ -31,6 +31,7 @@ pub fn shows_life(service: Service) -> Bool { probe_all(service).has(:answers) }
 
 // Returns true once the command has succeeded and every port has fallen silent.
 pub fn stop(service: Service) -> Bool {
+  claim before run(_, _, line) { line == service.stop[..] }
   claim if result {
     run(_, _, _) returned true and last wait_for_ports(_, :silent, _) returned true
   }
@@ -45,6 +46,7 @@ pub fn stop(service: Service) -> Bool {
 // Returns whether the service can take calls. One port is enough in the end, so that a broken one
 // doesn't hold up the others' callers. The command may fail because the service is already running.
 pub fn start(service: Service) -> Bool {
+  claim before run(_, _, line) { line == service.start[..] }
   claim if result {
     last wait_for_ports(_, :answers, _) returned true or last shows_life(_) returned true
   }
@@ -69,6 +71,8 @@ fn wait_for_ports(service: Service, wanted: Probe, deadline: MonotonicTime) -> B
 }
 
 fn run(service: Service, purpose: LogLine, line: Str) -> Bool {
+  claim if result { last exec.run returned finished and finished.code() == 0 }
+
   // A command may leave the service running as its own child. That has to outlive the command and
   // the retirer, so it gets a session of its own, and no pipe that anyone would wait on.
   options = exec.Start { output: :inherit, error: :inherit, group: :new_session }
