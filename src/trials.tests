@@ -263,6 +263,29 @@ test "a config that asks for more takes the verdict back" {
   })
 }
 
+test "a stopped service is started again, if the config asks for a longer quiet period" {
+  play(() => {
+    wait(each(70s, 100s, 170s))
+    write_file("retirer.json", brisk.replace(`"quiet_period": "1m"`, `"quiet_period": "1h"`))
+    start([])
+    wait(5s)
+    expect consistently(1m, () => Payroll.is_up()) and not is_ready()
+  })
+}
+
+test "a config that asks for a longer trial than any so far takes the verdict back" {
+  play(() => {
+    wait(170s)
+    expect is_ready()
+    write_file("retirer.json", brisk.replace(`"first_trial": "20s"`, `"first_trial": "2m"`))
+    start([])
+    wait(2m)
+    expect not is_ready()
+    wait(30s)
+    expect is_ready() and Payroll.commands() == "halt boot halt boot halt"
+  })
+}
+
 test "a call to any of a service's ports keeps it in use" {
   play(with_second_port(), () => {
     for _ in 0..4 {
