@@ -7,6 +7,7 @@ import ./policy { Policy }
 import ./progress { Progress }
 import ./rules {
   can_follow, has_same_standing, has_same_trials, has_something_to_lose, has_started_over,
+  is_within,
 }
 import ./watch { Check, WatchedDays, day_of }
 
@@ -140,6 +141,8 @@ pub fn History.pass_time(edit self, check: Check, connected: [Addr], policy: Pol
     @progress.quiet >= policy.quiet_period
   }
 
+  claim if is_within(before, policy) { is_within(@progress, policy) }
+
   // Health checkers don't hold it back, however long they stay connected. Only the time of a check
   // in which something happened is lost.
   claim if not has_user { @progress.quiet == before.quiet + counted }
@@ -211,6 +214,8 @@ fn History.are_regulars_gone(self, policy: Policy) -> Bool {
 pub fn History.is_unused(self, policy: Policy) -> Bool {
   claim result
     == (@progress.phase is :retired
+      and @progress.quiet >= policy.quiet_period
+      and @progress.last_trial >= policy.first_trial
       and @progress.trials_passed >= policy.trials
       and every _, known in @callers {
         known.is_health_checker or every habit in known.habits {
@@ -240,6 +245,7 @@ pub fn History.apply(edit self, policy: Policy) {
     has_same_standing(old @progress, @progress)
   }
 
+  claim is_within(@progress, policy)
   claim if @progress.phase is :retired { @is_unused(policy) }
 
   var has_ignored_a_user = false

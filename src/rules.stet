@@ -1,4 +1,5 @@
 // The terms that the claims are written in. The program never runs these.
+import ./policy { Policy }
 import ./progress { Phase, Progress }
 
 // All that the service had earned is lost, and it's running or about to be.
@@ -28,6 +29,12 @@ pub spec fn has_same_standing(before: Progress, after: Progress) -> Bool {
 // A crash that forgot a user's call would leave the service with something that it hadn't earned.
 pub spec fn has_something_to_lose(progress: Progress) -> Bool {
   progress.quiet > 0s or progress.phase is not :running
+}
+
+// A service is only down if this policy allows that, whichever one it was stopped under.
+pub spec fn is_within(progress: Progress, policy: Policy) -> Bool {
+  (progress.phase is :running | :starting or progress.quiet >= policy.quiet_period)
+    and (progress.phase is not :retired or progress.last_trial >= policy.first_trial)
 }
 
 // No stage is skipped on the way to retirement, and the only way back is to be started.
