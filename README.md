@@ -72,12 +72,13 @@ Each proof is about one call of a function, or about every method of a service's
 
 **Trials**
 - A check marks a running service to be stopped exactly when no user is connected, its quiet period is over, and it has run quietly for `between_trials`.
+- Once a history has been brought into line with the config, its service is only marked as stopped if its quiet period is over by that config, and every check keeps it so.
 - A trial begins exactly when a service that's so marked is reported stopped. That's only reported once the stop command has succeeded and the ports were found silent. Trying all of the ports is only tested.
 - The stop command is only run after the mark was found to be saved and still in force. Only a finished save counts, and only for what was in it.
 - A trial is passed exactly when it has lasted for the first trial's length, and twice as long as the last one. A service is only retired at the end of one.
 
 **The verdict**
-- The services that are ready for removal are exactly those that were left stopped after enough trials, and whose users have missed enough visits of every habit that was found. A visit is missed only if the caller hasn't called since, and each day that it could have come on was watched from start to end. The days on which a visit is due are only tested.
+- The services that are ready for removal are exactly those that were left stopped after enough quiet time and enough trials, the last no shorter than `first_trial`, and whose users have missed enough visits of every habit that was found. A visit is missed only if the caller hasn't called since, and each day that it could have come on was watched from start to end. The days on which a visit is due are only tested.
 
 **Relaying**
 - Before anything is relayed to either side, its connection is set to be reset when it closes. One side is only told that the other has finished if it has, and every write to that side succeeded. That the bytes are the same is only tested.

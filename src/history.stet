@@ -224,6 +224,8 @@ pub fn History.is_unused(self, policy: Policy) -> Bool {
       })
 
   @progress.phase is :retired
+    and @progress.quiet >= policy.quiet_period
+    and @progress.last_trial >= policy.first_trial
     and @progress.trials_passed >= policy.trials
     and @are_regulars_gone(policy)
 }
@@ -256,7 +258,13 @@ pub fn History.apply(edit self, policy: Policy) {
   }
 
   if has_ignored_a_user { @progress.start_over() }
-  if @progress.phase is :retired and not @is_unused(policy) { @progress.restart() }
+  may_stay = match @progress.phase {
+    :running | :starting => true
+    :stopping | :on_trial => @progress.quiet >= policy.quiet_period
+    :retired => @is_unused(policy)
+  }
+
+  if not may_stay { @progress.restart() }
 }
 
 // A port that's new in the config wasn't being watched, so the service may not have been quiet, and

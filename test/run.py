@@ -100,12 +100,12 @@ STOP = "kill $(cat backend.pid) && rm backend.pid"
 
 
 @contextlib.contextmanager
-def retirer(quiet_period):
+def retirer(quiet_period, between_trials="500ms"):
     policy = {
         "health_checkers": [MONITOR],
         "quiet_period": quiet_period,
         "first_trial": "1s",
-        "between_trials": "500ms",
+        "between_trials": between_trials,
         "trials": 2,
     }
     ports = [{"listen": f"127.0.0.1:{PORT}", "backend": f"127.0.0.1:{BACKEND_PORT}"}]
@@ -129,7 +129,8 @@ def test_retiring_and_waking():
         process.terminate()
         assert process.wait(30) == 0
 
-    with retirer("1h"):
+    with retirer("2s", between_trials="1h"):
+        assert not is_listening(BACKEND_PORT)
         assert call("127.0.0.3") == b"hello"
         assert report().startswith("Ready for removal: none\n") and "127.0.0.3" in report()
 
