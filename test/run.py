@@ -4,6 +4,7 @@ import contextlib
 import hashlib
 import json
 import os
+import re
 import resource
 import signal
 import socket
@@ -99,8 +100,13 @@ START = f"'{sys.executable}' '{os.path.abspath(__file__)}' backend >/dev/null 2>
 STOP = "kill $(cat backend.pid) && rm backend.pid"
 
 
+def service_at(host, name):
+    ports = [{"listen": f"{host}:{PORT}", "backend": f"{host}:{BACKEND_PORT}"}]
+    return {"name": name, "ports": ports, "stop": STOP, "start": START}
+
+
 @contextlib.contextmanager
-def retirer(quiet_period, between_trials="500ms"):
+def retirer(quiet_period, between_trials="500ms", other_services=()):
     policy = {
         "health_checkers": [MONITOR],
         "quiet_period": quiet_period,
@@ -108,10 +114,9 @@ def retirer(quiet_period, between_trials="500ms"):
         "between_trials": between_trials,
         "trials": 2,
     }
-    ports = [{"listen": f"127.0.0.1:{PORT}", "backend": f"127.0.0.1:{BACKEND_PORT}"}]
-    service = {"name": "payroll", "ports": ports, "stop": STOP, "start": START}
+    services = [*other_services, service_at("127.0.0.1", "payroll")]
     with open("retirer.json", "w") as file:
-        json.dump({"check_every": "100ms", "policy": policy, "services": [service]}, file)
+        json.dump({"check_every": "100ms", "policy": policy, "services": services}, file)
     process = subprocess.Popen([PROGRAM, "run", *OPTIONS])
     try:
         wait_until(lambda: is_listening(PORT))
@@ -202,6 +207,27 @@ def test_the_answer_to_a_refused_upload_is_passed_on():
             uploader.join()
 
 
+def both_ends(host):
+    """The caller's and the service's ends of a call to the service at `host`."""
+    with socket.create_server((host, BACKEND_PORT)) as listener:
+        listener.settimeout(60)
+        caller = socket.create_connection((host, PORT), 60)
+        return caller, listener.accept()[0]
+
+
+def services_in_use():
+    return set(re.findall(r"(\S+): running\n.*: quiet for 0s", report()))
+
+
+def test_a_caller_that_hung_up_and_went_away_is_no_user():
+    with retirer("1h", other_services=[service_at("127.2.0.1", "leaky")]):
+        caller, service = both_ends("127.2.0.1")
+        caller.shutdown(socket.SHUT_WR)
+        assert service.recv(1) == b"" and "leaky" in services_in_use()
+        reset(caller)
+        wait_until(lambda: "leaky" not in services_in_use())
+
+
 def test_many_callers():
     at_once = min(2000, resource.getrlimit(resource.RLIMIT_NOFILE)[0] // 4)
     sources = [f"127.1.{index // 250}.{index % 250 + 1}" for index in range(10_000)]
@@ -224,6 +250,7 @@ def main():
         wait_until(lambda: is_listening(BACKEND_PORT))
         test_retiring_and_waking()
         test_only_a_finished_upload_looks_finished()
+        test_a_caller_that_hung_up_and_went_away_is_no_user()
         with retirer("1h"):
             test_a_large_stream_to_a_slow_reader()
             test_a_broken_connection_is_passed_on()
