@@ -2,6 +2,7 @@
 """Tries the built program, $PROGRAM, with real sockets, commands and signals."""
 import contextlib
 import hashlib
+import itertools
 import json
 import os
 import re
@@ -219,13 +220,33 @@ def services_in_use():
     return set(re.findall(r"(\S+): running\n.*: quiet for 0s", report()))
 
 
-def test_a_caller_that_hung_up_and_went_away_is_no_user():
-    with retirer("1h", other_services=[service_at("127.2.0.1", "leaky")]):
-        caller, service = both_ends("127.2.0.1")
-        caller.shutdown(socket.SHUT_WR)
-        assert service.recv(1) == b"" and "leaky" in services_in_use()
-        reset(caller)
-        wait_until(lambda: "leaky" not in services_in_use())
+def test_a_connection_is_use_while_one_end_can_still_send():
+    """Gives each pair of endings, in each order, a service of its own."""
+    endings = ["stays", "finishes", "resets", "finishes_and_resets"]
+    cases = list(itertools.product(["caller", "service"], endings, endings))
+    services = [service_at(f"127.2.0.{n + 1}", "-".join(case)) for n, case in enumerate(cases)]
+    with retirer("1h", other_services=services):
+        calls = [both_ends(f"127.2.0.{n + 1}") for n in range(len(cases))]
+        calls = [ends if case[0] == "caller" else ends[::-1] for case, ends in zip(cases, calls)]
+        for side in [0, 1]:
+            for (_, *ending), ends in zip(cases, calls):
+                if "finishes" in ending[side]:
+                    with contextlib.suppress(OSError):  # The other end may have reset it.
+                        ends[side].sendall(b"last words")
+                        ends[side].shutdown(socket.SHUT_WR)
+            time.sleep(0.5)  # The relay has passed that on by then.
+            for (_, *ending), ends in zip(cases, calls):
+                if "resets" in ending[side]:
+                    reset(ends[side])
+
+        still_open = [("stays", "stays"), ("stays", "finishes"), ("finishes", "stays")]
+        in_use = {"-".join(case) for case in cases if case[1:] in still_open}
+        wait_until(lambda: services_in_use() == in_use)
+        time.sleep(2)
+        assert services_in_use() == in_use
+        for (_, one, other), (_, second) in zip(cases, calls):
+            if "finishes" in one and other == "stays":
+                assert second.makefile("rb").read() == b"last words"
 
 
 def test_many_callers():
@@ -250,7 +271,7 @@ def main():
         wait_until(lambda: is_listening(BACKEND_PORT))
         test_retiring_and_waking()
         test_only_a_finished_upload_looks_finished()
-        test_a_caller_that_hung_up_and_went_away_is_no_user()
+        test_a_connection_is_use_while_one_end_can_still_send()
         with retirer("1h"):
             test_a_large_stream_to_a_slow_reader()
             test_a_broken_connection_is_passed_on()
