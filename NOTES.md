@@ -16,7 +16,7 @@
 ## Other rules
 - A caller is an IP address, so systems behind one proxy or NAT are one caller. Only TCP is relayed, and a service sees the retirer's address and not the caller's.
 - A user's call counts even if it sends nothing or the service is down. One that's reset before it's accepted, with nothing sent, isn't seen.
-- An open connection is use, however idle it is, and the relay never times one out.
+- An open connection is use, however idle it is, and the relay never times one out. It ends once both sides have finished, or either is gone, which TCP keepalive notices within a few minutes.
 - Time that wasn't watched pauses the quiet period or the trial, and doesn't reset it. The same goes for time when the history can't be saved, though calls are still relayed and services still woken.
 - Days are in UTC. A weekly habit is three visits in a row within a day of one weekday. A monthly habit is two in a row within three days of one date, apart from visits in a weekly run. A visit that was due while the retirer wasn't watching doesn't break the row.
 - If the date is set back, the days that come again have to be watched again. A call is never dated before the latest check.
