@@ -81,3 +81,21 @@ test "an end that stops reading for minutes still gets every byte" {
     expect received == sent
   })
 }
+
+test "an end that answers and then won't take any more has a moment to be heard out" {
+  play_call(each(End.all), (answerer, asker) => {
+    // The asker's side can't hold all of this, so the relay still has some when its write fails.
+    sent = List.filled_by(100_000, index => u8.wrap(index % 251))
+    answerer.add(sent)
+    Net.close(answerer)
+    for _ in 0..2 {
+      wait(100ms)
+      asker.add("more")
+    }
+
+    wait(500ms)
+    var received = List<u8>()
+    while asker.next() is some(chunk) { received.extend(chunk) }
+    expect received == sent
+  })
+}
