@@ -107,7 +107,7 @@ def service_at(host, name):
 
 
 @contextlib.contextmanager
-def retirer(quiet_period, between_trials="500ms", other_services=()):
+def retirer(quiet_period, between_trials="500ms", other_services=(), log=None):
     policy = {
         "health_checkers": [MONITOR],
         "quiet_period": quiet_period,
@@ -118,7 +118,7 @@ def retirer(quiet_period, between_trials="500ms", other_services=()):
     services = [*other_services, service_at("127.0.0.1", "payroll")]
     with open("retirer.json", "w") as file:
         json.dump({"check_every": "100ms", "policy": policy, "services": services}, file)
-    process = subprocess.Popen([PROGRAM, "run", *OPTIONS])
+    process = subprocess.Popen([PROGRAM, "run", *OPTIONS], stderr=log)
     try:
         wait_until(lambda: is_listening(PORT))
         yield process
@@ -249,6 +249,13 @@ def test_a_connection_is_use_while_one_end_can_still_send():
                 assert second.makefile("rb").read() == b"last words"
 
 
+def test_a_log_that_nobody_reads_holds_up_no_call():
+    with retirer("1h", other_services=[service_at("127.2.0.1", "down")], log=subprocess.PIPE):
+        for _ in range(2000):  # Each gets a line in the log, and a pipe holds about a thousand.
+            assert is_reset(lambda: socket.create_connection(("127.2.0.1", PORT), 20).recv(1))
+        assert call() == b"hello"
+
+
 def test_many_callers():
     at_once = min(2000, resource.getrlimit(resource.RLIMIT_NOFILE)[0] // 4)
     sources = [f"127.1.{index // 250}.{index % 250 + 1}" for index in range(10_000)]
@@ -272,6 +279,7 @@ def main():
         test_retiring_and_waking()
         test_only_a_finished_upload_looks_finished()
         test_a_connection_is_use_while_one_end_can_still_send()
+        test_a_log_that_nobody_reads_holds_up_no_call()
         with retirer("1h"):
             test_a_large_stream_to_a_slow_reader()
             test_a_broken_connection_is_passed_on()
