@@ -1,5 +1,6 @@
 // Answers the calls to one of a service's ports.
 import net
+import serving
 import sockets
 import tasks
 import ./config { Route, Service }
@@ -17,6 +18,10 @@ pub fn Door.open(route: Route) -> Door {
 
 // There's no limit on connections, since a caller who waited for room wouldn't be seen.
 pub fn Door.answer_calls(self, service: Service) {
+  // A log that isn't being read loses lines, and holds up no call. This can't go in a task above
+  // the warden, whose commands would then lose their environment and the right to use sudo.
+  _serving = serving.begin()
+
   tasks.workers(
     max_tasks: tasks.unlimited,
     () => @listener.next_client(),
