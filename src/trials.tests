@@ -332,6 +332,21 @@ test "a port that stays shut doesn't keep a woken service's other callers out" {
   })
 }
 
+test "a stop that takes effect one port at a time doesn't leave the service down" {
+  play(with_second_backend(), () => {
+    Payroll.set_quirk(:stop_does_nothing)
+    wait_for_commands("halt boot")
+    wait(12s)
+
+    // The first port to close can't be opened again while the rest of the service is still there.
+    for _ in 0..3 { expect call("desk", port: 7000) is none }
+    expect Payroll.commands() == "halt boot boot"
+    Payroll.set_up(false)
+    wait(1s)
+    expect call("desk") == "hello" and Payroll.commands() == "halt boot boot boot"
+  })
+}
+
 test "each service has its own callers and its own trials" {
   wiki = `"services": [{ "name": "wiki", "stop": "halt wiki", "start": "boot wiki",`
     + ` "ports": [{ "listen": ":7000", "backend": "127.0.0.1:9001" }] },`
