@@ -97,5 +97,5 @@ The config and a saved history are checked when they're read. Indexes and arithm
 | rules | The terms that the claims are written in |
 | daemon, station | Each service's tasks, and the state that they share |
 | door, relay | Answering and relaying calls |
-| warden, control | Stopping and starting |
+| warden, control, probes | Stopping and starting, and seeing whether a service is up |
 | main, config, store, report | The command line, the files and the report |

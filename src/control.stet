@@ -1,44 +1,19 @@
 // Stops and starts a service, and finds out whether that worked.
 import exec
 import tasks
-import ./config { Route, Service }
-
-// A machine that's switched off doesn't refuse a connection, and just never answers.
-const probe_timeout = 5s
-const probe_pause = 100ms
-
-// It's :unknown if this machine couldn't ask.
-type Probe = answers | silent | unknown
-
-fn probe(route: Route) -> Probe {
-  claim (result is :answers) == Net.connect(_, _) returned :ok(_)
-  claim if result is :silent { Net.connect(_, _) returned :refused(_) | :timed_out }
-
-  match tasks.limit_waits(
-    probe_timeout,
-    () => Net.connect(route.backend.host, route.backend.port),
-  ) {
-    :ok(_) => :answers
-    :refused(_) | :timed_out => :silent
-    :denied | :too_many | :canceled | :malformed => :unknown
-  }
-}
-
-fn probe_all(service: Service) -> List<Probe> { tasks.map(service.routes, route => probe(route)) }
-
-// Whether any of the service's ports takes a connection.
-pub fn shows_life(service: Service) -> Bool { probe_all(service).has(:answers) }
+import ./config { Service }
+import ./probes
 
 // Returns true once the command has succeeded and every port has fallen silent.
 pub fn stop(service: Service) -> Bool {
   claim before run(_, _, line) { line == service.stop[..] }
   claim if result {
-    run(_, _, _) returned true and last wait_for_ports(_, :silent, _) returned true
+    run(_, _, _) returned true and last probes.wait_for_ports(_, :silent, _) returned true
   }
 
   deadline = Clock.monotonic() + service.command_timeout
   if not run(service, "stop", service.stop) { return false }
-  if wait_for_ports(service, :silent, deadline) { return true }
+  if probes.wait_for_ports(service, :silent, deadline) { return true }
   if not tasks.is_canceled() { service.log("it still answers after its stop command") }
   false
 }
@@ -48,26 +23,15 @@ pub fn stop(service: Service) -> Bool {
 pub fn start(service: Service) -> Bool {
   claim before run(_, _, line) { line == service.start[..] }
   claim if result {
-    last wait_for_ports(_, :answers, _) returned true or last shows_life(_) returned true
+    last probes.wait_for_ports(_, :answers, _) returned true
+      or last probes.shows_life(_) returned true
   }
 
   deadline = Clock.monotonic() + service.command_timeout
-  if not run(service, "start", service.start) { return shows_life(service) }
-  if wait_for_ports(service, :answers, deadline) { return true }
+  if not run(service, "start", service.start) { return probes.shows_life(service) }
+  if probes.wait_for_ports(service, :answers, deadline) { return true }
   if not tasks.is_canceled() { service.log("a port doesn't answer after its start command") }
-  shows_life(service)
-}
-
-fn wait_for_ports(service: Service, wanted: Probe, deadline: MonotonicTime) -> Bool {
-  claim if result {
-    last probe_all(_) returned all and every found in all { found == wanted }
-  }
-
-  while not probe_all(service).all(found => found == wanted) {
-    if Clock.monotonic() >= deadline or tasks.sleep(probe_pause) is not :woke { return false }
-  }
-
-  true
+  probes.shows_life(service)
 }
 
 fn run(service: Service, purpose: LogLine, line: Str) -> Bool {

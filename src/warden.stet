@@ -3,6 +3,7 @@
 import tasks
 import ./config { Service }
 import ./control
+import ./probes
 import ./progress { Phase }
 import ./station { Station }
 
@@ -87,7 +88,7 @@ fn start(service: Service) {
 fn keep_an_eye_on(service: Service, phase: Phase) {
   tasks.cancel_when(
     () => {
-      while not control.shows_life(service) {
+      while not probes.shows_life(service) {
         if tasks.sleep(service.check_every) is not :woke { return }
       }
 
