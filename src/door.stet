@@ -4,6 +4,7 @@ import serving
 import sockets
 import tasks
 import ./config { Route, Service }
+import ./probes
 import ./relay
 import ./station { Station, Visit }
 
@@ -64,6 +65,11 @@ fn answer(service: Service, route: Route, caller: net.Conn) {
 fn connect(route: Route) -> net.Conn { net.connect(route.backend.host, route.backend.port) }
 
 fn connect_for_user(service: Service, route: Route) -> net.Conn {
+  // This settles a stop that was in doubt, so the stop has to have been seen to finish.
+  claim before Station.add_outcome(outcome) {
+    if outcome is :refused_a_user { last probes.is_down(_) returned true }
+  }
+
   if not wait_until_running(service) { return connect(route) }
   connect(route) catch e {
     if not tasks.is_canceled() { Station.add_outcome(:refused_a_user) }

@@ -28,6 +28,13 @@ fn probe_all(service: Service) -> List<Probe> { tasks.map(service.routes, route 
 // Whether any of the service's ports takes a connection.
 pub fn shows_life(service: Service) -> Bool { probe_all(service).has(:answers) }
 
+// Whether every one of the service's ports was asked, and none answered.
+pub fn is_down(service: Service) -> Bool {
+  claim last probe_all(_) returned all and result == every found in all { found is :silent }
+
+  probe_all(service).all(found => found is :silent)
+}
+
 pub fn wait_for_ports(service: Service, wanted: Probe, deadline: MonotonicTime) -> Bool {
   claim if result {
     last probe_all(_) returned all and every found in all { found == wanted }
