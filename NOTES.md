@@ -27,7 +27,7 @@
 - A stop counts once its command has succeeded and all the backend ports have closed. Otherwise the service is started again, and the stop is retried after `between_trials`.
 - A start is retried until a backend port answers. A caller waits for up to twice `command_timeout`, and then its call is tried anyway.
 - A stopped service that something else starts, even a reboot, starts over.
-- A service that goes down by itself isn't started for a caller, unless the retirer's last stop was never seen to finish.
+- A service that goes down by itself isn't started for a caller, unless the retirer's last stop was never seen to finish. Then it's started once if only some of its ports are shut, and once more if all of them close.
 - A service starts over if the config gives it a new port to listen on, or no longer lists one of its past callers as a health checker. After a new port, its regular callers have to miss their visits anew.
 - A stricter config takes a verdict back if it asks for more trials, more missed visits, more quiet time than the service has had, or a `first_trial` that's longer than its last trial. More quiet time also breaks off a trial. Either way the service is started, and keeps its quiet time and the trials that it has passed.
 - A user's call is saved before it's relayed, if it ends a quiet spell or is that caller's first of the day. A slow disk holds it up for a second at most. Other changes reach the report within 12 checks.

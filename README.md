@@ -74,6 +74,7 @@ Each proof is about one call of a function, or about every method of a service's
 - A check marks a running service to be stopped exactly when no user is connected, its quiet period is over, and it has run quietly for `between_trials`.
 - Once a history has been brought into line with the config, its service is only marked as stopped if its quiet period is over by that config, and every check keeps it so.
 - A trial begins exactly when a service that's so marked is reported stopped. That's only reported once the stop command has succeeded and the ports were found silent. Trying all of the ports is only tested.
+- A stop that was given up on stays in doubt until a later one succeeds or the ports are found silent.
 - The stop command is only run after the mark was found to be saved and still in force. Only a finished save counts, and only for what was in it.
 - A trial is passed exactly when it has lasted for the first trial's length, and twice as long as the last one. A service is only retired at the end of one.
 

@@ -67,13 +67,16 @@ fn connect(route: Route) -> net.Conn { net.connect(route.backend.host, route.bac
 fn connect_for_user(service: Service, route: Route) -> net.Conn {
   // This settles a stop that was in doubt, so the stop has to have been seen to finish.
   claim before Station.add_outcome(outcome) {
-    if outcome is :refused_a_user { last probes.is_down(_) returned true }
+    if outcome is :found_down { last probes.is_down(_) returned true }
   }
 
   if not wait_until_running(service) { return connect(route) }
   connect(route) catch e {
-    if not tasks.is_canceled() { Station.add_outcome(:refused_a_user) }
-    if Station.progress().phase is :running { fail e }
+    progress = Station.progress()
+    if progress.phase is :running and not progress.is_stop_in_doubt { fail e }
+    is_down = probes.is_down(service)
+    if tasks.is_canceled() { fail e }
+    Station.add_outcome(if is_down { :found_down } else { :found_partly_down })
     _ = wait_until_running(service)
     connect(route)
   }

@@ -286,7 +286,13 @@ pub fn History.listen_at(edit self, take ports: Set<Text>) {
 }
 
 // What became of an attempt to stop or start the service, or was noticed about it.
-pub type Outcome = stopped | not_stopped | started | started_by_someone_else | refused_a_user
+pub type Outcome =
+  | stopped
+  | not_stopped
+  | started
+  | started_by_someone_else
+  | found_down         // it refused a user, and all of its ports are silent
+  | found_partly_down  // it refused a user, but some of it may still be up
 
 pub fn History.add_outcome(edit self, outcome: Outcome) {
   spec before = old @progress
@@ -305,7 +311,7 @@ pub fn History.add_outcome(edit self, outcome: Outcome) {
     (:stopping, :not_stopped) => :starting
     (:starting, :started) => :running
     (:on_trial | :retired, :started_by_someone_else) => :starting
-    (:running, :refused_a_user) if before.is_stop_in_doubt => :starting
+    (:running, :found_down | :found_partly_down) if before.is_stop_in_doubt => :starting
     else => before.phase
   }
 
@@ -317,7 +323,7 @@ pub fn History.add_outcome(edit self, outcome: Outcome) {
 
   // A start doesn't settle the doubt, since the stop may take effect after it.
   claim @progress.is_stop_in_doubt == match (before.phase, outcome) {
-    (_, :stopped) | (:running, :refused_a_user) => false
+    (_, :stopped) | (:running, :found_down) => false
     else => before.is_stop_in_doubt
   }
 
@@ -327,6 +333,7 @@ pub fn History.add_outcome(edit self, outcome: Outcome) {
     :started => @progress.confirm_started()
     // Somebody who doesn't go through the relay has missed it.
     :started_by_someone_else => if @progress.is_stopped() { @progress.start_over() }
-    :refused_a_user => @progress.notice_refusal()
+    :found_down => @progress.notice_refusal(is_all_down: true)
+    :found_partly_down => @progress.notice_refusal(is_all_down: false)
   }
 }

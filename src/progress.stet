@@ -96,9 +96,9 @@ pub fn Progress.confirm_started(edit self) {
 
 // A service that should be running has refused a user. If that may be the retirer's doing, it's
 // started again. Otherwise it's left to its owners, who may have taken it down on purpose.
-pub fn Progress.notice_refusal(edit self) {
+pub fn Progress.notice_refusal(edit self, is_all_down: Bool) {
   if @phase is :running and @is_stop_in_doubt {
-    @is_stop_in_doubt = false
+    if is_all_down { @is_stop_in_doubt = false }
     @enter(:starting)
   }
 }

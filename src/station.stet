@@ -42,6 +42,7 @@ pub type State {
   wanted_revision: Int = 0,
   saved_revision: Int = 0,
   disk: DiskHealth = :working,
+  has_retried_a_port: Bool = false,  // since the last stop
 }
   claim every id, _ in @connections { id <= @next_id }
   claim every method except [arrive, leave] { identical(@connections, old @connections) }
@@ -117,8 +118,13 @@ fn State.pass_time(edit self, check: Check) {
 fn State.progress(self) -> Progress { @history.progress }
 
 fn State.add_outcome(edit self, outcome: Outcome) {
+  // Every start holds up the other ports' callers, so a port that stays shut only gets one.
+  if outcome is :found_partly_down and @has_retried_a_port { return }
+  if outcome is :stopped | :not_stopped { @has_retried_a_port = false }
+
   before = @history.progress
   @history.add_outcome(outcome)
+  if outcome is :found_partly_down { @has_retried_a_port = @history.progress != before }
   if @history.progress != before { @request_save() }
 }
 

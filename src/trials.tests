@@ -359,3 +359,16 @@ test "each service has its own callers and its own trials" {
     expect Payroll.commands() == "halt boot halt" and is_ready()
   })
 }
+
+test "after each stop that was given up on, users of a port that closes late get it started" {
+  play(with_second_backend(), () => while_second_backend_answers(() => {
+    for commands in ["halt boot", "halt boot boot halt boot"] {
+      wait_for_commands(commands)
+      wait(3s)
+      Payroll.set_up(false)
+      wait(1s)
+      tasks.each_index(3, index => { expect call("desk", "call {index}") == "call {index}" })
+      expect Payroll.commands() == "{commands} boot"
+    }
+  }))
+}
