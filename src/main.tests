@@ -64,6 +64,16 @@ test "two services can't share a name, a port or a backend" {
   expect refusal(`"services": [`, second_service(name, port, backend)).contains(reason)
 }
 
+test "a backend isn't taken for another because it's spelled differently" {
+  wiki = second_service("wiki", 8091, 9000).replace("127.0.0.1", "localhost")
+  expect refusal(`"services": [`, wiki).contains("two services are at")
+}
+
+test "the retirer doesn't relay to itself by the name localhost" {
+  expect refusal(route, `{ "listen": "127.0.0.1:8090", "backend": "localhost:8090" }`)
+    .contains("the retirer itself listens")
+}
+
 test "the report lists the callers, with the latest first" {
   play(() => {
     expect report().contains("No user has called")
