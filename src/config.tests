@@ -56,3 +56,45 @@ test "a service's policy overrides the common one, but adds to its health checke
     missed_visits: 9,
   }
 }
+
+// Each row has the ways to write one host.
+const spellings: List<Text> = [
+  "127.0.0.1 localhost LocalHost [::ffff:127.0.0.1] 0.0.0.0",
+  "10.0.0.5 [::ffff:10.0.0.5] [::ffff:a00:5]",
+  "[fd00::a] [FD00::A] [fd00:0:0:0:0:0:0:a]",
+  "old.example OLD.example old.example.",
+]
+
+fn service_entry(name: Str, listen: Str, backend: Str) -> Text {
+  `{ "name": "`
+    + name
+    + `", "stop": "x", "start": "y",`
+    + ` "ports": [{ "listen": "`
+    + listen
+    + `", "backend": "`
+    + backend
+    + `" }] }`
+}
+
+// Why the config is refused, or "" if it isn't.
+fn refusal_of(entries: [Text]) -> Text {
+  Fs.files["c.json"] = (`{ "services": [` + entries.join(", ") + "] }").into_bytes()
+  _ = settings.load(() => read("c.json")) catch e { return "{e}" }
+  ""
+}
+
+test "a shared backend or a loop is refused exactly when the hosts are the same" {
+  (row, other_row) = (each(0..spellings.size), each(0..spellings.size))
+  for one in spellings[row].words() {
+    for other in spellings[other_row].words() {
+      sharing =
+        refusal_of([service_entry("a", ":1", "{one}:9"), service_entry("b", ":2", "{other}:9")])
+      looping = refusal_of([service_entry("a", "{one}:9", "{other}:9")])
+      if row == other_row {
+        expect sharing.contains("two services are at") and looping.contains("itself listens")
+      } else {
+        expect sharing == "" and looping == ""
+      }
+    }
+  }
+}
