@@ -31,5 +31,6 @@
 - A service starts over if the config gives it a new port to listen on, or no longer lists one of its past callers as a health checker. After a new port, its regular callers have to miss their visits anew.
 - A stricter config takes a verdict back if it asks for more trials, more missed visits, more quiet time than the service has had, or a `first_trial` that's longer than its last trial. More quiet time also breaks off a trial. Either way the service is started, and keeps its quiet time and the trials that it has passed.
 - A user's call is saved before it's relayed, if it ends a quiet spell or is that caller's first of the day. A slow disk holds it up for a second at most. Other changes reach the report within 12 checks.
+- A config is refused if two services have one backend, or the retirer would relay to itself. It knows `localhost` and the spellings of an address, but not what other names stand for, or this machine's other addresses.
 - If nothing reads the log, its lines are dropped and calls go on. The commands write to the same place, so one that prints may then time out.
 - The retirer doesn't start if a port is taken, a history is damaged or another retirer has the data folder.

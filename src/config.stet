@@ -145,9 +145,11 @@ fn check_services(services: [Service]) {
 
     // Stopping the quiet one would cut off the other's users.
     for route in service.routes {
-      backend = "{route.backend.host}:{route.backend.port}"
-      if owners.get_or_insert(backend, name) != name {
-        fail settings.invalid("backend", "two services are at {backend}")
+      for host in meanings_of(route.backend.host) {
+        backend = "{host}:{route.backend.port}"
+        if owners.get_or_insert(backend, name) != name {
+          fail settings.invalid("backend", "two services are at {backend}")
+        }
       }
     }
   }
@@ -171,8 +173,22 @@ fn check_routes(routes: [Route]) {
   }
 }
 
-// This catches the usual ways to make a loop. It can't know what a name stands for.
+// This catches the usual ways to make a loop.
 fn Route.listens_at(self, host: Str, port: net.Port) -> Bool {
   is_every_address = @host[..] is "" | "0.0.0.0" | "::"
-  @port == port and (@host[..] == host or (is_every_address and net.is_loopback(host)))
+  @port == port and meanings_of(host).any(meaning => {
+    meanings_of(@host).has(meaning) or (is_every_address and net.is_loopback(meaning))
+  })
+}
+
+// Where a connection to `host` may go, each in one spelling. No name is looked up.
+fn meanings_of(host: Str) -> List<Text> {
+  name = host.trim_suffix(".").lower_ascii()
+  plain = addr.parse(name).map(address => "{address.unmapped()}") else name
+  match plain[..] {
+    "localhost" => ["127.0.0.1", "::1"]
+    "0.0.0.0" => ["127.0.0.1"]
+    "::" => ["::1"]
+    else => [plain]
+  }
 }
