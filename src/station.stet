@@ -118,6 +118,10 @@ fn State.pass_time(edit self, check: Check) {
 fn State.progress(self) -> Progress { @history.progress }
 
 fn State.add_outcome(edit self, outcome: Outcome) {
+  // The history hears of each outcome just as it was reported.
+  claim before History.add_outcome(_, passed) { passed == outcome }
+  claim if outcome is not :found_partly_down { History.add_outcome(_, _) called }
+
   // Every start holds up the other ports' callers, so a port that stays shut only gets one.
   if outcome is :found_partly_down and @has_retried_a_port { return }
   if outcome is :stopped | :not_stopped { @has_retried_a_port = false }
