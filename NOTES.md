@@ -4,6 +4,11 @@
 - **Should a short restart excuse a visit?** An expected visit counts as missed only if the retirer watched all the days on which it might have come: 3 for a weekly habit, and 7 for a monthly one. That's the strict reading of SPEC.md. But on a machine that reboots every week, a service with a monthly caller is then never declared unused.
 - **What about quarterly and yearly callers?** SPEC.md names weekly and monthly habits, so only those are learned. Other callers are protected by the quiet period and the trials alone, which take about three months by default.
 - **What does taking a port out of the config mean?** It's taken to mean that the port no longer matters, so its regular callers go on missing their visits. If they still reach the service some other way, the retirer can't know.
+- **What if a health checker steers the users?** A load balancer that finds a stopped service down sends it nobody, so its trials pass with no caller to see. For now it's treated like any other checker. The alternative is for the retirer to answer such checks itself, which needs to know each protocol.
+- **Should a stale verdict be listed as ready?** The report goes by what was saved. If the retirer is down, or the disk is full when a user wakes a retired service, its first line still names that service, with NOT BEING WATCHED further down. Leaving it out would mean that a report needs a running retirer.
+- **Should a service with no history be started for a caller?** It's taken to be running. So one that's renamed in the config during a trial, or whose history is lost, stays down until someone starts it. Starting it could bring back one that its owners took down.
+- **Should a woken service's callers wait for all of its ports?** They do, so if one never opens, the others' callers are held for the whole `command_timeout`. Letting each through once its own port answers is quicker, but the service may not be ready.
+- **Should a history have a checksum?** One that can't be decoded is refused, but a changed byte that still decodes is believed. Earlier builds couldn't read a file that had one.
 
 ## Rules that must always hold
 1. Time when the retirer wasn't watching never counts as quiet, as part of a trial, or as a missed visit.
@@ -17,9 +22,10 @@
 - A caller is an IP address, so systems behind one proxy or NAT are one caller. Only TCP is relayed, and a service sees the retirer's address and not the caller's.
 - A user's call counts even if it sends nothing or the service is down. One that's reset before it's accepted, with nothing sent, isn't seen.
 - An open connection is use, however idle it is, and the relay never times one out. It ends once both sides have finished, or either is gone, which TCP keepalive notices within a few minutes.
-- Time that wasn't watched pauses the quiet period or the trial, and doesn't reset it. The same goes for time when the history can't be saved, though calls are still relayed and services still woken.
+- Time that wasn't watched pauses the quiet period or the trial, and doesn't reset it. The same goes for time when saves fail, though calls are still relayed and services still woken. While a save only hangs, time counts, but nothing is stopped.
+- A freeze is only noticed if it makes a check late, so one that's shorter than `check_every` may count as watched.
 - Days are in UTC. A weekly habit is three visits in a row within a day of one weekday. A monthly habit is two in a row within three days of one date, apart from visits in a weekly run. A visit that was due while the retirer wasn't watching doesn't break the row.
-- If the date is set back, the days that come again have to be watched again. A call is never dated before the latest check.
+- If the date is set back, the days that come again have to be watched again. A call is never dated before the latest check. A regular caller whose last call was dated in the future misses nothing until then, or until it calls again.
 - Habits are learned from a caller's latest 128 days with a call. A caller with several habits has to miss the configured number of visits of each.
 - The verdict is reached at the end of a trial. While a regular caller is still expected, the trials go on doubling.
 - An unused service's ports stay open, and a user's call still wakes it and takes the verdict back.
@@ -33,4 +39,4 @@
 - A user's call is saved before it's relayed, if it ends a quiet spell or is that caller's first of the day. A slow disk holds it up for a second at most. Other changes reach the report within 12 checks.
 - A config is refused if two services have one backend, or the retirer would relay to itself. It knows `localhost` and the spellings of an address, but not what other names stand for, or this machine's other addresses.
 - If nothing reads the log, its lines are dropped and calls go on. The commands write to the same place, so one that prints may then time out.
-- The retirer doesn't start if a port is taken, a history is damaged or another retirer has the data folder.
+- The retirer doesn't start if a port is taken, a history can't be decoded or another retirer has the data folder.

@@ -53,7 +53,11 @@ A service's `policy` overrides the common one, except that its health checkers a
 | `check_every` | `"5s"` | How often it checks the time, and that stopped services are still stopped. At most `"1h"` |
 | `command_timeout` | `"2m"` | How long a stop or a start may take, including for the ports to close or open |
 
-`stop` and `start` are run by `sh -c`. They have to return, and be safe to repeat. A service stays as it is when the retirer exits or it's taken out of the config, so **start a stopped service yourself if you give up on retiring it.** Restart the retirer to take up a changed config.
+`":8443"` is every IPv4 address. If the service has IPv6 callers too, listen at `"[::]:8443"`.
+
+`stop` and `start` are run by `sh -c`. They have to return, and be safe to repeat. A service stays as it is when the retirer exits or it's taken out of the config, so **start a stopped service yourself if you give up on retiring it, or rename it.** Restart the retirer to take up a changed config.
+
+Habits are worked out again at each caller's first visit of the day, which takes about 0.8 ms for a daily caller. So if some 2,500 addresses hold connections open over midnight, that check is late, and the day doesn't count as watched for any service.
 
 The exit code is 2 for a mistake in the arguments or the config, and 1 for any other failure. NOTES.md has the finer rules, and the open questions.
 
@@ -86,7 +90,7 @@ Each proof is about one call of a function, or about every method of a service's
 
 ## What's only tested
 
-Besides the above: that a waiting user is let through once the service is up, that a start is retried, that no time counts while saves fail, reading the config, writing and reading the saved history, and wording the report. The tests run the real program on a simulated machine, through months of calls, crashes, power cuts, full disks and changes of date, and through generated stories that mix calls, outages and changes of date. test/run.py uses real sockets and commands, with broken uploads, a 256 MB stream and 10,000 callers.
+Besides the above: that a waiting user is let through once the service is up, that a start is retried, that a connection ends when a side has gone, that no time counts while saves fail, reading the config, writing and reading the saved history, and wording the report. The tests run the real program on a simulated machine, through months of calls, crashes, power cuts, full disks and changes of date, and through generated stories that mix calls, outages and changes of date. test/run.py uses real sockets and commands, with broken uploads, every way to end a connection, a log that nobody reads, a 256 MB stream and 10,000 callers.
 
 The config and a saved history are checked when they're read. Indexes and arithmetic that the compiler can't prove safe are checked as the program runs, and nothing proves that it never panics.
 
