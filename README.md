@@ -57,7 +57,7 @@ A service's `policy` overrides the common one, except that its health checkers a
 
 `stop` and `start` are run by `sh -c`. They have to return, and be safe to repeat. A service stays as it is when the retirer exits or it's taken out of the config, so **start a stopped service yourself if you give up on retiring it, or rename it.** Restart the retirer to take up a changed config.
 
-Habits are worked out again at each caller's first visit of the day, which takes about 0.8 ms for a daily caller. So if some 2,500 addresses hold connections open over midnight, that check is late, and the day doesn't count as watched for any service.
+Habits are worked out again at each caller's first visit of the day, which takes about 0.8 ms for a daily caller. So if some 2,500 addresses hold connections open over midnight, the next checks are late, and the day may not count as watched for any service.
 
 The exit code is 2 for a mistake in the arguments or the config, and 1 for any other failure. NOTES.md has the finer rules, and the open questions.
 
