@@ -372,3 +372,24 @@ test "after each stop that was given up on, users of a port that closes late get
     }
   }))
 }
+
+test "a service that a user woke while saves were failing isn't left on the list for removal" {
+  play(() => {
+    wait(170s)
+    expect is_ready()
+    set_disk_fault(:full)
+    expect call("desk") == "hello"
+    wait(25s)
+    expect report().starts_with("""
+      Ready for removal: none
+      Unused when last watched: payroll
+
+      payroll: unused, and stopped
+        NOT BEING WATCHED. As of
+      """)
+
+    set_disk_fault(:ok)
+    wait(2s)
+    expect report().starts_with("Ready for removal: none\n\npayroll: running\n  As of")
+  })
+}
