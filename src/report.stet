@@ -17,12 +17,12 @@ pub data Subject {
 pub fn ready_for_removal(subjects: [Subject]) -> List<Text> {
   claim every name in result {
     any subject in subjects {
-      subject.name == name and subject.history.is_unused(subject.policy)
+      subject.name == name and subject.is_watched and subject.history.is_unused(subject.policy)
     }
   }
 
   claim every subject in subjects {
-    if subject.history.is_unused(subject.policy) { result.has(subject.name) }
+    if subject.is_watched and subject.history.is_unused(subject.policy) { result.has(subject.name) }
   }
 
   var names = List<Text>()
