@@ -5,7 +5,6 @@
 - **What about quarterly and yearly callers?** SPEC.md names weekly and monthly habits, so only those are learned. Other callers are protected by the quiet period and the trials alone, which take about three months by default.
 - **What does taking a port out of the config mean?** It's taken to mean that the port no longer matters, so its regular callers go on missing their visits. If they still reach the service some other way, the retirer can't know.
 - **What if a health checker steers the users?** A load balancer that finds a stopped service down sends it nobody, so its trials pass with no caller to see. For now it's treated like any other checker. The alternative is for the retirer to answer such checks itself, which needs to know each protocol.
-- **Should a stale verdict be listed as ready?** The report goes by what was saved. If the retirer is down, or the disk is full when a user wakes a retired service, its first line still names that service, with NOT BEING WATCHED further down. Leaving it out would mean that a report needs a running retirer.
 - **Should a service with no history be started for a caller?** It's taken to be running. So one that's renamed in the config during a trial, or whose history is lost, stays down until someone starts it. Starting it could bring back one that its owners took down.
 - **Should a woken service's callers wait for all of its ports?** They do, so if one never opens, the others' callers are held for the whole `command_timeout`. Letting each through once its own port answers is quicker, but the service may not be ready.
 - **Should a history have a checksum?** One that can't be decoded is refused, but a changed byte that still decodes is believed. Earlier builds couldn't read a file that had one.
@@ -17,6 +16,7 @@
 4. Known health checkers don't count as users. They neither keep a service in use nor wake it.
 5. A service isn't declared unused until it has passed its trials, each longer than the last, and every regular caller has missed the configured number of expected visits.
 6. What a caller and a service send each other arrives unchanged, and a broken connection never looks like a finished one.
+7. No service that's marked NOT BEING WATCHED is listed as ready for removal.
 
 ## Other rules
 - A caller is an IP address, so systems behind one proxy or NAT are one caller. Only TCP is relayed, and a service sees the retirer's address and not the caller's.

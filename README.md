@@ -37,6 +37,8 @@ Some months later, a report might say:
       10.1.7.3      41  2027-01-11  2027-03-08 02:00 UTC  weekly (Mon)     9, so it's gone
       Health checkers, not counted: 10.0.9.1
 
+The report goes by what was saved. A service is marked NOT BEING WATCHED once its last saved check is older than 24 times `check_every`, as happens if the retirer is down or its saves fail. It's then left off the first line, and if it would have been there, it's named on a second: `Unused when last watched: old-payroll`. **So a report can be stale for 2 minutes before it's marked,** by default, and for a day if `check_every` is `"1h"`. If the date has been set back since that check, add that much. A service that a user woke in that time can still be listed as ready.
+
 A service's `policy` overrides the common one, except that its health checkers are added to the others.
 
 | In `policy` | Default | Meaning |
@@ -83,7 +85,7 @@ Each proof is about one call of a function, or about every method of a service's
 - A trial is passed exactly when it has lasted for the first trial's length, and twice as long as the last one. A service is only retired at the end of one.
 
 **The verdict**
-- The services that are ready for removal are exactly those that were left stopped after enough quiet time and enough trials, the last no shorter than `first_trial`, and whose users have missed enough visits of every habit that was found. A visit is missed only if the caller hasn't called since, and each day that it could have come on was watched from start to end. The days on which a visit is due are only tested.
+- The services that are ready for removal are exactly those that aren't marked NOT BEING WATCHED, were left stopped after enough quiet time and enough trials, the last no shorter than `first_trial`, and whose users have missed enough visits of every habit that was found. A visit is missed only if the caller hasn't called since, and each day that it could have come on was watched from start to end. The days on which a visit is due, and when a service is marked, are only tested.
 
 **Relaying**
 - Before anything is relayed to either side, its connection is set to be reset when it closes. One side is only told that the other has finished if it has, and every write to that side succeeded. That the bytes are the same is only tested.

@@ -27,7 +27,7 @@ pub fn ready_for_removal(subjects: [Subject]) -> List<Text> {
 
   var names = List<Text>()
   for subject in subjects {
-    if subject.history.is_unused(subject.policy) { names.push(subject.name) }
+    if subject.is_watched and subject.history.is_unused(subject.policy) { names.push(subject.name) }
   }
 
   names
@@ -36,6 +36,17 @@ pub fn ready_for_removal(subjects: [Subject]) -> List<Text> {
 pub fn write(subjects: [Subject]) -> Text {
   ready = ready_for_removal(subjects)
   var text = "Ready for removal: {if ready.is_empty() { "none" } else { ready.join(", ") }}\n"
+
+  // A user may have woken any of these since its history was last saved.
+  stale = subjects.filter_map(subject => {
+    if not subject.is_watched and subject.history.is_unused(subject.policy) {
+      subject.name
+    } else {
+      none
+    }
+  })
+
+  if not stale.is_empty() { text.add("Unused when last watched: {stale.join(", ")}\n") }
   for subject in subjects {
     text.add("\n{subject.name}: {subject.status()}\n")
     for line in subject.details().lines() { text.add("  {line}\n") }

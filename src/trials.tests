@@ -393,3 +393,15 @@ test "a service that a user woke while saves were failing isn't left on the list
     expect report().starts_with("Ready for removal: none\n\npayroll: running\n  As of")
   })
 }
+
+test "a verdict is stale once its last saved check is 24 checks old" {
+  play(() => {
+    wait(170s)
+    send_sigterm()
+    checked = saved().last_check else panic("never checked")
+    wait(checked + 23900ms - Clock.now())
+    expect report().starts_with("Ready for removal: payroll\n\n")
+    wait(200ms)
+    expect report().starts_with("Ready for removal: none\nUnused when last watched: payroll\n\n")
+  })
+}
