@@ -1,11 +1,12 @@
 # Notes
 
 ## Open questions
+- **Should `run` also refuse when names are swapped or reused?** If a service is given a name that has a history, or its old name goes to another service, that looks just like an address that has moved from one service to another, which is allowed. So `run` starts, and logs which history has the address. A service that was stopped may then stay down until someone starts it. A rename that also changes every listen address can't be seen at all.
 - **Should a short restart excuse a visit?** An expected visit counts as missed only if the retirer watched all the days on which it might have come: 3 for a weekly habit, and 7 for a monthly one. That's the strict reading of SPEC.md. But on a machine that reboots every week, a service with a monthly caller is then never declared unused.
 - **What about quarterly and yearly callers?** SPEC.md names weekly and monthly habits, so only those are learned. Other callers are protected by the quiet period and the trials alone, which take about three months by default.
 - **What does taking a port out of the config mean?** It's taken to mean that the port no longer matters, so its regular callers go on missing their visits. If they still reach the service some other way, the retirer can't know.
 - **What if a health checker steers the users?** A load balancer that finds a stopped service down sends it nobody, so its trials pass with no caller to see. For now it's treated like any other checker. The alternative is for the retirer to answer such checks itself, which needs to know each protocol.
-- **Should a service with no history be started for a caller?** It's taken to be running. So one that's renamed in the config during a trial, or whose history is lost, stays down until someone starts it. Starting it could bring back one that its owners took down.
+- **Should a service with no history be started for a caller?** It's taken to be running. So one whose history is lost during a trial stays down until someone starts it. Starting it could bring back one that its owners took down.
 - **Should a woken service's callers wait for all of its ports?** They do, so if one never opens, the others' callers are held for the whole `command_timeout`. Letting each through once its own port answers is quicker, but the service may not be ready.
 - **Should a history have a checksum?** One that can't be decoded is refused, but a changed byte that still decodes is believed. Earlier builds couldn't read a file that had one.
 
@@ -17,6 +18,7 @@
 5. A service isn't declared unused until it has passed its trials, each longer than the last, and every regular caller has missed the configured number of expected visits.
 6. What a caller and a service send each other arrives unchanged, and a broken connection never looks like a finished one.
 7. No service that's marked NOT BEING WATCHED is listed as ready for removal.
+8. Renaming a service never silently strands it or forgets its callers.
 
 ## Other rules
 - A caller is an IP address, so systems behind one proxy or NAT are one caller. Only TCP is relayed, and a service sees the retirer's address and not the caller's.
@@ -38,5 +40,6 @@
 - A stricter config takes a verdict back if it asks for more trials, more missed visits, more quiet time than the service has had, or a `first_trial` that's longer than its last trial. More quiet time also breaks off a trial. Either way the service is started, and keeps its quiet time and the trials that it has passed.
 - A user's call is saved before it's relayed, if it ends a quiet spell or is that caller's first of the day. A slow disk holds it up for a second at most. Other changes reach the report within 12 checks.
 - A config is refused if two services have one backend, or the retirer would relay to itself. It knows `localhost` and the spellings of an address, but not what other names stand for, or this machine's other addresses.
+- In looking for a rename, listen addresses are compared in the same way, and `":80"` shares an address with `"10.0.0.5:80"`. A leftover history that can't be read is ignored.
 - If nothing reads the log, its lines are dropped and calls go on. The commands write to the same place, so one that prints may then time out.
 - The retirer doesn't start if a port is taken, a history can't be decoded or another retirer has the data folder.

@@ -57,7 +57,9 @@ A service's `policy` overrides the common one, except that its health checkers a
 
 `":8443"` is every IPv4 address. If the service has IPv6 callers too, listen at `"[::]:8443"`.
 
-`stop` and `start` are run by `sh -c`. They have to return, and be safe to repeat. A service stays as it is when the retirer exits or it's taken out of the config, so **start a stopped service yourself if you give up on retiring it, or rename it.** Restart the retirer to take up a changed config.
+`stop` and `start` are run by `sh -c`. They have to return, and be safe to repeat. A service stays as it is when the retirer exits or it's taken out of the config, so **start a stopped service yourself if you give up on retiring it.** Restart the retirer to take up a changed config.
+
+To rename a service, stop the retirer, and rename its `NAME.history` in the data folder too. If you forget, `run` refuses to start, and names the file. It does so when a service has no history, and one of its listen addresses is in the history of a name that's no longer in the config. If the service isn't the same one, start it and remove that file. If you swap or reuse names, `run` starts, and only warns in its log. It can't tell if you change a service's name and all of its listen addresses at once.
 
 Habits are worked out again at each caller's first visit of the day, which takes about 0.8 ms for a daily caller. So if some 2,500 addresses hold connections open over midnight, the next checks are late, and the day may not count as watched for any service.
 
@@ -83,6 +85,7 @@ Each proof is about one call of a function, or about every method of a service's
 - A stop that was given up on stays in doubt until a later one succeeds or the ports are found silent.
 - The stop command is only run after the mark was found to be saved and still in force. Only a finished save counts, and only for what was in it.
 - A trial is passed exactly when it has lasted for the first trial's length, and twice as long as the last one. A service is only retired at the end of one.
+- No service is watched, stopped or started until the check for renamed services has passed. What that check finds is only tested.
 
 **The verdict**
 - The services that are ready for removal are exactly those that aren't marked NOT BEING WATCHED, were left stopped after enough quiet time and enough trials, the last no shorter than `first_trial`, and whose users have missed enough visits of every habit that was found. A visit is missed only if the caller hasn't called since, and each day that it could have come on was watched from start to end. The days on which a visit is due, and when a service is marked, are only tested.

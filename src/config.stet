@@ -17,6 +17,24 @@ fn is_name(text: Str) -> Bool {
 // Callers connect to `host` and `port`, and the service itself is at `backend`.
 pub data Route { host: net.Host, port: net.Port, backend: settings.Peer }
 
+// Where it listens, as a history has it.
+pub fn Route.address(self) -> Text { "{@host}:{@port}" }
+
+// Whether this route would get calls that went to another's `address`, however each is spelled.
+pub fn Route.overlaps(self, address: Str) -> Bool {
+  (host, port) = address.cut_last(':')
+  port == "{@port}" and (includes(host, @host) or includes(@host, host))
+}
+
+// Whether listening at `host` is also listening at `other`.
+fn includes(host: Str, other: Str) -> Bool {
+  meanings_of(other).any(meaning => match plain_spelling(host)[..] {
+    "::" => true
+    "" | "0.0.0.0" => not meaning.contains(":")
+    else => meanings_of(host).has(meaning)
+  })
+}
+
 pub data Service {
   name: Name,
   routes: List<Route>,
@@ -183,12 +201,16 @@ fn Route.listens_at(self, host: Str, port: net.Port) -> Bool {
 
 // Where a connection to `host` may go, each in one spelling. No name is looked up.
 fn meanings_of(host: Str) -> List<Text> {
-  name = host.trim_suffix(".").lower_ascii()
-  plain = addr.parse(name).map(address => "{address.unmapped()}") else name
+  plain = plain_spelling(host)
   match plain[..] {
     "localhost" => ["127.0.0.1", "::1"]
     "0.0.0.0" => ["127.0.0.1"]
     "::" => ["::1"]
     else => [plain]
   }
+}
+
+fn plain_spelling(host: Str) -> Text {
+  name = host.trim_suffix(".").lower_ascii()
+  addr.parse(name).map(address => "{address.unmapped()}") else name
 }

@@ -98,3 +98,29 @@ test "a shared backend or a loop is refused exactly when the hosts are the same"
     }
   }
 }
+
+fn overlaps(listen: Str, other: Str) -> Bool {
+  routes = [listen, other].map(address => {
+    expect refusal_of([service_entry("a", address, "old:2")]) == ""
+    settings.load(() => read("c.json"))[0].routes[0]
+  })
+
+  expect routes[0].overlaps(routes[1].address()) == routes[1].overlaps(routes[0].address())
+  routes[0].overlaps(routes[1].address())
+}
+
+test "two listen addresses overlap exactly when a call could have gone to either" {
+  (row, other_row) = (each(0..spellings.size), each(0..spellings.size))
+  for one in spellings[row].words().filter(host => host != "0.0.0.0") {
+    for other in spellings[other_row].words().filter(host => host != "0.0.0.0") {
+      expect overlaps("{one}:9", "{other}:9") == (row == other_row)
+      expect not overlaps("{one}:9", "{other}:99")
+    }
+
+    for every_v4 in ["", "0.0.0.0"] {
+      expect overlaps("{every_v4}:9", "{one}:9") == not one.lower_ascii().starts_with("[fd00")
+    }
+
+    expect overlaps("[::]:9", "{one}:9") and not overlaps("[::]:99", "{one}:9")
+  }
+}

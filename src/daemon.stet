@@ -17,10 +17,15 @@ pub const checks_per_save = 12
 type Post { service: Service, history: History, doors: List<Door> }
 
 pub fn run(services: [Service], folder: Path) {
+  // No command is run, and no history is written, if a service may have been renamed.
+  claim before stand_watch(_, _, _) { store.check_for_renames(_, _) returned _ }
+
   io.make_folders(folder)
   _lock = io.lock("{folder}/", 0s) catch io.Error { reason: :busy, .. } {
     fail error.other("another retirer is using {folder.display()}")
   }
+
+  store.check_for_renames(folder, services)
 
   // Nothing is watched, and so nothing counts, until every port is open.
   var posts = services.map(service => Post {

@@ -16,7 +16,7 @@ pub type History {
   pub readonly watched: WatchedDays,
   pub readonly progress: Progress,
   pub readonly last_check: Moment? = none,
-  ports: Set<Text> = Set(),  // where the retirer has been listening
+  pub readonly ports: Set<Text> = Set(),  // where the retirer has been listening
 }
   claim every method { can_follow(old @progress.phase, @progress.phase) }
 

@@ -17,9 +17,12 @@ test "a service that's renamed during a trial isn't left down" {
     retirer = start_command(run)
     expect retirer.wait_for_exit(5s) == 1
     expect retirer.stderr()
-      == `retirer: wages has no history, but one of its listen addresses is in "data/payroll.history".`
+      == "retirer: wages has no history, but one of its listen addresses is in data/payroll.history."
         + " Rename the file to wages.history to keep the history,"
         + " or start the service and remove the file\n"
+
+    expect run_command("--config retirer.json --data data report").stdout
+      == "Ready for removal: none\n\nwages: not watched yet\n"
   })
 }
 
@@ -84,5 +87,26 @@ test "whatever names two services are given, one that isn't under its own is nev
     expect is_refused
       == ((payroll_as == "a" and not names.has("payroll"))
         or (wiki_as == "b" and not names.has("wiki")))
+  })
+}
+
+test "a leftover history is ignored if it shares no address or can't be read" {
+  play(brisk.replace(`"services": [`, wiki), () => {
+    send_sigterm()
+    write_file("data/payroll.history", "not a history")
+    write_file("data/folder.history/file", "")
+    write_file("retirer.json", brisk.replace("payroll", "wages"))
+    retirer = start_command(run)
+    expect retirer.wait_for_exit(5s) is none and call("desk") == "hello"
+    expect not retirer.stderr().contains("history")
+  })
+}
+
+test "a service that has a history starts, even at a leftover's address" {
+  play(() => {
+    send_sigterm()
+    write_file("data/copy.history", history_file("payroll") else panic("not saved"))
+    retirer = start_command(run)
+    expect retirer.wait_for_exit(5s) is none and not retirer.stderr().contains("history")
   })
 }
