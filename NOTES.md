@@ -3,12 +3,6 @@
 ## Open questions
 - **Should `run` also refuse when names are swapped or reused?** If a service is given a name that has a history, or its old name goes to another service, that looks just like an address that has moved from one service to another, which is allowed. So `run` starts, and logs which history has the address. A service that was stopped may then stay down until someone starts it. A rename that also changes every listen address can't be seen at all.
 - **Should a short restart excuse a visit?** An expected visit counts as missed only if the retirer watched all the days on which it might have come: 3 for a weekly habit, and 7 for a monthly one. That's the strict reading of SPEC.md. But on a machine that reboots every week, a service with a monthly caller is then never declared unused.
-- **What about quarterly and yearly callers?** SPEC.md names weekly and monthly habits, so only those are learned. Other callers are protected by the quiet period and the trials alone, which take about three months by default.
-- **What does taking a port out of the config mean?** It's taken to mean that the port no longer matters, so its regular callers go on missing their visits. If they still reach the service some other way, the retirer can't know.
-- **What if a health checker steers the users?** A load balancer that finds a stopped service down sends it nobody, so its trials pass with no caller to see. For now it's treated like any other checker. The alternative is for the retirer to answer such checks itself, which needs to know each protocol.
-- **Should a service with no history be started for a caller?** It's taken to be running. So one whose history is lost during a trial stays down until someone starts it. Starting it could bring back one that its owners took down.
-- **Should a woken service's callers wait for all of its ports?** They do, so if one never opens, the others' callers are held for the whole `command_timeout`. Letting each through once its own port answers is quicker, but the service may not be ready.
-- **Should a history have a checksum?** One that can't be decoded is refused, but a changed byte that still decodes is believed. Earlier builds couldn't read a file that had one.
 
 ## Rules that must always hold
 1. Time when the retirer wasn't watching never counts as quiet, as part of a trial, or as a missed visit.

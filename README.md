@@ -65,6 +65,15 @@ Habits are worked out again at each caller's first visit of the day, which takes
 
 The exit code is 2 for a mistake in the arguments or the config, and 1 for any other failure. NOTES.md has the finer rules, and the open questions.
 
+## Limits
+
+- Only weekly and monthly habits are learned. A caller that comes less often is only protected by the quiet period and the trials, which take about three months by default. So give its service a `quiet_period` that's longer than the time between its calls.
+- A port that's taken out of the config no longer matters. Its regular callers go on missing their visits, even if they reach the service some other way.
+- **Don't list a load balancer that forwards or steers users as a health checker.** Their calls wouldn't count, or it would send a stopped service nobody, and the trials would pass. The retirer belongs in front of it.
+- A service with no history is taken to be running, unless it's refused as renamed. If a stopped service's history is lost, it stays down until someone starts it.
+- A woken service's callers wait for all of its ports. If one never opens, they're held for the whole `command_timeout`.
+- Histories have no checksum. One that can't be decoded is refused, but a changed byte that still decodes is believed.
+
 ## What's proved
 
 Each proof is about one call of a function, or about every method of a service's history. That the tasks make those calls when they should, and what happens across a crash, is only tested.
