@@ -2,10 +2,9 @@
 
 ## Open questions
 - **Should `run` also refuse when names are swapped or reused?** If a service is given a name that has a history, or its old name goes to another service, that looks just like an address that has moved from one service to another, which is allowed. So `run` starts, and logs which history has the address. A service that was stopped may then stay down until someone starts it. A rename that also changes every listen address can't be seen at all.
-- **Should a short restart excuse a visit?** An expected visit counts as missed only if the retirer watched all the days on which it might have come: 3 for a weekly habit, and 7 for a monthly one. That's the strict reading of SPEC.md. But on a machine that reboots every week, a service with a monthly caller is then never declared unused.
 
 ## Rules that must always hold
-1. Time when the retirer wasn't watching never counts as quiet, as part of a trial, or as a missed visit.
+1. Time when the retirer wasn't watching never counts as quiet or as part of a trial. A visit never counts as missed if any of its days had more unwatched time than today's config allows.
 2. A service is never stopped while a user is connected, or before it has been quiet long enough.
 3. A user who calls a stopped service wakes it and gets through, even if the retirer has crashed since it stopped it.
 4. Known health checkers don't count as users. They neither keep a service in use nor wake it.
@@ -21,6 +20,9 @@
 - Time that wasn't watched pauses the quiet period or the trial, and doesn't reset it. The same goes for time when saves fail, though calls are still relayed and services still woken. While a save only hangs, time counts, but nothing is stopped.
 - A freeze is only noticed if it makes a check late, so one that's shorter than `check_every` may count as watched.
 - Days are in UTC. A weekly habit is three visits in a row within a day of one weekday. A monthly habit is two in a row within three days of one date, apart from visits in a weekly run. A visit that was due while the retirer wasn't watching doesn't break the row.
+- A day counts toward missed visits once it's over, if it was watched without a break, or `allowed_gap` is above `"0s"` and the day's unwatched time adds up to no more than that. A gap runs from the last check before it to the first one after, or from the last saved check after a crash, and is split at midnight. Habits are found as if `allowed_gap` were `"0s"`.
+- No gap is allowed on a day when the date was set back, by either the old date or the new. Nor is one on a day that an earlier build made checks on, or on the day of the last check before a new port. A date that's set back while the retirer is down is only noticed if it's then before the last saved check.
+- The visits that the report shows as not watched are those whose days were all over at the last saved check.
 - If the date is set back, the days that come again have to be watched again. A call is never dated before the latest check. A regular caller whose last call was dated in the future misses nothing until then, or until it calls again.
 - Habits are learned from a caller's latest 128 days with a call. A caller with several habits has to miss the configured number of visits of each.
 - The verdict is reached at the end of a trial. While a regular caller is still expected, the trials go on doubling.
@@ -31,7 +33,7 @@
 - A stopped service that something else starts, even a reboot, starts over.
 - A service that goes down by itself isn't started for a caller, unless the retirer's last stop was never seen to finish. Then it's started once if only some of its ports are shut, and once more if all of them close.
 - A service starts over if the config gives it a new port to listen on, or no longer lists one of its past callers as a health checker. After a new port, its regular callers have to miss their visits anew.
-- A stricter config takes a verdict back if it asks for more trials, more missed visits, more quiet time than the service has had, or a `first_trial` that's longer than its last trial. More quiet time also breaks off a trial. Either way the service is started, and keeps its quiet time and the trials that it has passed.
+- A stricter config takes a verdict back if it asks for more trials, more missed visits, a lower `allowed_gap` than its missed visits need, more quiet time than the service has had, or a `first_trial` that's longer than its last trial. More quiet time also breaks off a trial. Either way the service is started, and keeps its quiet time and the trials that it has passed.
 - A user's call is saved before it's relayed, if it ends a quiet spell or is that caller's first of the day. A slow disk holds it up for a second at most. Other changes reach the report within 12 checks.
 - A config is refused if two services have one backend, or the retirer would relay to itself. It knows `localhost` and the spellings of an address, but not what other names stand for, or this machine's other addresses.
 - In looking for a rename, listen addresses are compared in the same way, and `":80"` shares an address with `"10.0.0.5:80"`. A leftover history that can't be read is ignored.
