@@ -63,16 +63,15 @@ fn stand_watch(service: Service, doors: [Door], folder: Path) {
 fn read_clocks() -> Reading { Reading { date: Clock.now(), steady: Clock.monotonic() } }
 
 fn keep_time(service: Service) {
-  claim before Watch.check(_, _, interval) { interval == service.check_every }
-  claim before Station.pass_time(check) { last Watch.check(_, _, _) returned check }
+  claim before Watch.check(_, _, interval, _) { interval == service.check_every }
+  claim before Station.pass_time(check) { last Watch.check(_, _, _, _) returned check }
 
   var watch = Watch.begin(read_clocks()), checks = 0
   loop {
-    now = read_clocks()
-
     // What stops a save, such as having no file descriptors left, may be keeping callers out too.
-    if Station.disk() is :failing { watch = Watch.begin(now) }
-    Station.pass_time(watch.check(now, service.check_every))
+    may_miss_calls = Station.disk() is :failing
+    check = watch.check(read_clocks(), service.check_every, may_miss_calls)
+    Station.pass_time(check)
     if checks % checks_per_save == 0 { Station.request_save() }
     checks += 1
     if tasks.sleep(service.check_every) is not :woke { return }

@@ -18,8 +18,9 @@ pub data Reading { date: Moment, steady: MonotonicTime }
 // What one check found.
 pub data Check {
   now: Moment,
-  watched: Duration,       // the time since the last check, or nothing if the watch was broken
-  unbroken_since: Moment,  // when the watch began, or was last broken
+  watched: Duration,          // the time since the last check, or nothing if the watch was broken
+  unbroken_since: Moment,     // when the watch began, or was last broken
+  is_set_back: Bool = false,  // whether the date has been set back since the last check
 }
 
 // One run's watch. It's never saved, so the time between two runs can't be counted.
@@ -31,24 +32,32 @@ pub fn Watch.begin(now: Reading) -> Watch {
   Watch { unbroken_since: now.date, last: now }
 }
 
-// Checks are meant to be `interval` apart.
-pub fn Watch.check(edit self, now: Reading, interval: Duration) -> Check {
+// Checks are meant to be `interval` apart. `may_miss_calls` breaks the watch, even if this one is
+// on time.
+pub fn Watch.check(
+  edit self,
+  now: Reading,
+  interval: Duration,
+  may_miss_calls: Bool = false,
+) -> Check {
   spec steady = now.steady - (old @last).steady
   spec dated = now.date - (old @last).date
   spec is_on_time = 0s <= steady <= interval + 2s and dated >= 0s and -2s <= dated - steady <= 2s
 
-  claim if is_on_time {
+  claim if is_on_time and not may_miss_calls {
     result.watched == min(steady, dated) and result.unbroken_since == old @unbroken_since
   } else {
     result.watched == 0s and result.unbroken_since == now.date
   }
 
+  claim result.is_set_back == (dated < 0s or dated < steady - 2s)
   claim result.now == now.date and @last == now and @unbroken_since == result.unbroken_since
 
   by_steady_clock = now.steady - @last.steady
   by_date = now.date - @last.date
   shorter = min(by_steady_clock, by_date)
-  is_unbroken = shorter >= 0s
+  is_unbroken = not may_miss_calls
+    and shorter >= 0s
     and by_steady_clock <= interval + tolerance
     and max(by_steady_clock, by_date) - shorter <= tolerance
 
@@ -58,6 +67,7 @@ pub fn Watch.check(edit self, now: Reading, interval: Duration) -> Check {
     now: now.date,
     watched: if is_unbroken { shorter } else { 0s },
     unbroken_since: @unbroken_since,
+    is_set_back: by_date < 0s or by_steady_clock - by_date > tolerance,
   }
 }
 

@@ -24,6 +24,20 @@ test "a freeze, a sleep or a new date breaks the watch" {
   expect check.watched == 0s and check.unbroken_since == check.now
 }
 
+test "a check sees that the date was set back, even by less than the time since the last one" {
+  var watch = Watch.begin(reading(0s, 0s))
+  (date, is_set_back) =
+    each((-1s, true), (30m, true), (1h - 3s, true), (1h - 2s, false), (2h, false))
+  may_miss_calls = each(false, true)
+  expect watch.check(reading(date, 1h), 1h, may_miss_calls).is_set_back == is_set_back
+}
+
+test "a time when calls may have been missed breaks the watch" {
+  var watch = Watch.begin(reading(0s, 0s))
+  check = watch.check(reading(5s, 5s), 5s, may_miss_calls: true)
+  expect check.watched == 0s and check.unbroken_since == check.now
+}
+
 test "the watch goes on after a break" {
   var watch = Watch.begin(reading(0s, 0s))
   _ = watch.check(reading(1h, 5s), 5s)
