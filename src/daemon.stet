@@ -72,7 +72,7 @@ fn keep_time(service: Service) {
     may_miss_calls = Station.disk() is :failing
     check = watch.check(read_clocks(), service.check_every, may_miss_calls)
     Station.pass_time(check)
-    if checks % checks_per_save == 0 { Station.request_save() }
+    if check.is_set_back or checks % checks_per_save == 0 { Station.request_save() }
     checks += 1
     if tasks.sleep(service.check_every) is not :woke { return }
   }

@@ -2,6 +2,7 @@
 import addr { Addr }
 import bytes { Bytes }
 import ./caller { Caller }
+import ./coverage { Coverage }
 import ./habits
 import ./policy { Policy }
 import ./progress { Progress }
@@ -17,6 +18,7 @@ pub type History {
   pub readonly progress: Progress,
   pub readonly last_check: Moment? = none,
   pub readonly ports: Set<Text> = Set(),  // where the retirer has been listening
+  pub readonly coverage: Coverage = Coverage.new(),
 }
   claim every method { can_follow(old @progress.phase, @progress.phase) }
 
@@ -28,7 +30,9 @@ pub type History {
 
   // Only a check earns anything, asks for a stop or retires the service.
   claim every method except [pass_time] { @last_check == old @last_check }
-  claim every method except [pass_time, listen_at] { identical(@watched, old @watched) }
+  claim every method except [pass_time, listen_at] {
+    identical(@watched, old @watched) and identical(@coverage, old @coverage)
+  }
   claim every method except [pass_time] {
     has_same_standing(old @progress, @progress)
       or has_started_over(old @progress, @progress) and @progress.is_disturbed
@@ -183,6 +187,7 @@ pub fn History.pass_time(edit self, check: Check, connected: [Addr], policy: Pol
   }
 
   @watched.add(check)
+  @coverage.add(check, @last_check)
   @last_check = check.now
   for index, address in connected {
     invariant if connected[..index].any(earlier => not policy.is_health_checker(earlier)) {
@@ -272,14 +277,19 @@ pub fn History.apply(edit self, policy: Policy) {
 pub fn History.listen_at(edit self, take ports: Set<Text>) {
   claim @ports == old ports
   claim if (old @ports).has_all(old ports) {
-    @progress == old @progress and identical(@watched, old @watched)
+    @progress == old @progress
+      and identical(@watched, old @watched)
+      and identical(@coverage, old @coverage)
   } else {
-    has_started_over(old @progress, @progress) and @watched.days.is_empty()
+    has_started_over(old @progress, @progress)
+      and @watched.days.is_empty()
+      and @coverage.times.is_empty()
   }
 
   if not @ports.has_all(ports) {
     @progress.start_over()
     @watched = WatchedDays.new()
+    @coverage = Coverage.new()
   }
 
   @ports = ports

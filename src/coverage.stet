@@ -1,0 +1,41 @@
+// Adds up how much of each day was watched, so that a day with only short gaps can count.
+import bytes { Bytes }
+import ./watch { Check, Day, day_of }
+
+// Only watched time is ever added, so whatever a crash loses is a gap.
+pub type Coverage {
+  pub readonly times: Map<Day, Duration> = Map(),
+  pub readonly in_doubt: Set<Day> = Set(),  // the days whose gaps can't be measured
+}
+
+pub Coverage is Bytes
+
+pub fn Coverage.new() -> Coverage { Coverage {} }
+
+fn midnight(day: Day) -> Moment { Moment.epoch() + 24h * day }
+
+pub fn Coverage.add(edit self, check: Check, last_check: Moment?) {
+  require check.watched >= 0s
+
+  began = check.now - check.watched
+  today = day_of(check.now)
+  if last_check is some(last) {
+    // That check was an earlier build's, or came before a new port.
+    if not @times.has(day_of(last)) { @in_doubt.add(day_of(last)) }
+
+    // A check can't know that the date was set back while the retirer was down.
+    if check.is_set_back or began < last {
+      @in_doubt.extend([day_of(last), today])
+      @times.retain((day, _) => day < today)
+    }
+  }
+
+  for day in day_of(began)..=today {
+    @times.get_or_insert(day, 0s) += min(check.now, midnight(day) + 24h) - max(began, midnight(day))
+  }
+}
+
+// Whether no more than `allowed_gap` of a day went unwatched.
+pub fn Coverage.is_enough(self, day: Day, allowed_gap: Duration) -> Bool {
+  @times.get(day) is some(time) and 24h - time <= allowed_gap and not @in_doubt.has(day)
+}
