@@ -49,11 +49,16 @@ A service's `policy` overrides the common one, except that its health checkers a
 | `between_trials` | `"1d"` | How long the service has to run quietly before each trial |
 | `trials` | `3` | The fewest trials that it has to pass |
 | `missed_visits` | `3` | How many expected visits each regular caller has to miss |
+| `allowed_gap` | `"0s"` | How much of a day may go unwatched, in all, for it to count toward missed visits. At most `"1h"`. With `"0s"`, any break spoils the day |
 
 | At the top | Default | Meaning |
 |-|-|-|
 | `check_every` | `"5s"` | How often it checks the time, and that stopped services are still stopped. At most `"1h"` |
 | `command_timeout` | `"2m"` | How long a stop or a start may take, including for the ports to close or open |
+
+A visit is only missed if all the days on which it might have come count: 3 for a weekly habit, and 7 for a monthly one. So on a machine that restarts every week, a service with a monthly caller is never declared unused, unless `allowed_gap` covers the restart. It covers crashes, freezes and failing saves too, but a gap is never quiet time or trial time. It applies to past days as well, so lowering it can take a verdict back. Gaps are measured from check to check, so allow for one `check_every` more than a restart takes, and for 12 more after a crash.
+
+**A caller who only ever comes during an allowed gap will be written off.** If a job calls at 03:00 on Sundays, and that's when the retirer restarts, its visits count as missed.
 
 `":8443"` is every IPv4 address. If the service has IPv6 callers too, listen at `"[::]:8443"`.
 

@@ -5,7 +5,7 @@ import net
 import settings
 import system
 import time
-import ./policy { Count, Length, Policy }
+import ./policy { Count, Gap, Length, Policy }
 
 // A service's name is also part of a file's name.
 pub type Name = Text where is_name(it), "must be 1 to 100 lower-case letters, digits, - and _"
@@ -62,6 +62,19 @@ Period is FromText {
   }
 }
 
+// How much of a day may go unwatched, such as "10m".
+type Allowance { gap: Gap }
+
+Allowance is Shown {
+  fn text(self) -> Text { time.format_duration(@gap) }
+}
+
+Allowance is FromText {
+  misfit = "must be a length of time from 0s to 1h"
+
+  fn read(text: Str) -> Allowance? { Allowance { gap: try Gap.of(try time.parse_duration(text)) } }
+}
+
 // A network such as "10.0.9.0/24", or a single address.
 type Checker { network: addr.Net }
 
@@ -86,6 +99,7 @@ data PolicyEntry {
   between_trials: Period?,
   trials: Count?,
   missed_visits: Count?,
+  allowed_gap: Allowance?,
 }
 
 fn PolicyEntry.over(self, base: Policy) -> Policy {
@@ -96,6 +110,7 @@ fn PolicyEntry.over(self, base: Policy) -> Policy {
     between_trials: @between_trials?.length else base.between_trials,
     trials: @trials else base.trials,
     missed_visits: @missed_visits else base.missed_visits,
+    allowed_gap: @allowed_gap?.gap else base.allowed_gap,
   }
 }
 

@@ -19,7 +19,8 @@ fn networks(text: Str) -> List<addr.Net> {
 }
 
 const every_setting = `"policy": { "health_checkers": ["10.0.9.0/24"], "quiet_period": "1h",`
-  + ` "first_trial": "2h", "between_trials": "3h", "trials": 4, "missed_visits": 5 },`
+  + ` "first_trial": "2h", "between_trials": "3h", "trials": 4, "missed_visits": 5,`
+  + ` "allowed_gap": "6m" },`
 
 fn as_every_setting_says() -> Policy {
   Policy {
@@ -29,6 +30,7 @@ fn as_every_setting_says() -> Policy {
     between_trials: 3h,
     trials: 4,
     missed_visits: 5,
+    allowed_gap: 6m,
   }
 }
 
@@ -40,6 +42,7 @@ test "the defaults are those in the README" {
     between_trials: 24h,
     trials: 3,
     missed_visits: 3,
+    allowed_gap: 0s,
   }
 }
 
@@ -55,6 +58,11 @@ test "a service's policy overrides the common one, but adds to its health checke
     health_checkers: networks("10.0.9.0/24 10.1.1.1/32 fd00::1/128"),
     missed_visits: 9,
   }
+}
+
+test "a service's allowed gap can be anything from 0s to 1h, whatever the common one is" {
+  (text, gap) = each(("0s", 0s), ("1ms", 1ms), ("60m", 1h), ("1h", 1h))
+  expect policy_of(every_setting, `"policy": { "allowed_gap": "` + text + `" },`).allowed_gap == gap
 }
 
 // Each row has the ways to write one host.

@@ -10,7 +10,7 @@ import ./rules {
   can_follow, has_same_standing, has_same_trials, has_something_to_lose, has_started_over,
   is_within,
 }
-import ./watch { Check, WatchedDays, day_of }
+import ./watch { Check, Day, WatchedDays, day_of }
 
 pub type History {
   pub readonly callers: Map<Addr, Caller> = Map(),
@@ -69,6 +69,26 @@ pub spec fn History.keeps_callers(self, before: History, seen: [Addr]) -> Bool {
   }
 }
 
+// The days that count toward missed visits. Habits are found from the unbroken days alone.
+pub fn History.counted_days(self, policy: Policy) -> WatchedDays {
+  claim every day: Day {
+    result.days.has(day)
+      == (@watched.days.has(day)
+        or policy.allowed_gap > 0s
+          and (@last_check is some(checked) and day < day_of(checked))
+          and (@coverage.times.get(day) is some(time) and time >= 24h - policy.allowed_gap)
+          and not @coverage.in_doubt.has(day))
+  }
+
+  // Even a restart that takes no time is a break.
+  if policy.allowed_gap == 0s { return @watched }
+  today = day_of(@last_check else return @watched)
+  @watched.plus(
+    @coverage.times.keys()
+      .filter(day => day < today and @coverage.is_enough(day, policy.allowed_gap))
+  )
+}
+
 // Notes that a caller is connected. Returns whether forgetting that in a crash could make the
 // service look less used than it is.
 pub fn History.see(edit self, address: Addr, now: Moment, policy: Policy) -> Bool {
@@ -89,7 +109,9 @@ pub fn History.see(edit self, address: Addr, now: Moment, policy: Policy) -> Boo
   // days in its past.
   claim if @last_check is some(checked) and every day in @watched.days { day < day_of(checked) } {
     known = @callers[address]
-    every habit in known.habits { habit.missed_since(day_of(known.last_seen), @watched) == 0 }
+    every habit in known.habits {
+      habit.missed_since(day_of(known.last_seen), @counted_days(policy)) == 0
+    }
   }
 
   // The date may be set back and put right between two checks, which then notice nothing.
@@ -212,7 +234,8 @@ pub fn History.pass_time(edit self, check: Check, connected: [Addr], policy: Pol
 }
 
 fn History.are_regulars_gone(self, policy: Policy) -> Bool {
-  @callers.all((_, known) => not known.is_expected(@watched, policy.missed_visits))
+  counted = @counted_days(policy)
+  @callers.all((_, known) => not known.is_expected(counted, policy.missed_visits))
 }
 
 // The verdict.
@@ -224,7 +247,7 @@ pub fn History.is_unused(self, policy: Policy) -> Bool {
       and @progress.trials_passed >= policy.trials
       and every _, known in @callers {
         known.is_health_checker or every habit in known.habits {
-          habit.missed_since(day_of(known.last_seen), @watched) >= policy.missed_visits
+          habit.missed_since(day_of(known.last_seen), @counted_days(policy)) >= policy.missed_visits
         }
       })
 

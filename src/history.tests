@@ -1,3 +1,4 @@
+import codec
 import ./dates { day, noon }
 
 fn address(text: Str) -> Addr { addr.parse(text) else panic("not an address") }
@@ -51,6 +52,18 @@ fn Story.look_away(edit self, days: Int) {
   check = Check { now: noon(@today), watched: 0s, unbroken_since: @unbroken_since }
   @history.pass_time(check, [], @policy)
   @obey()
+}
+
+// Watches for a day, but for a restart that ends at its noon.
+fn Story.watch_with_gap(edit self, gap: Duration) {
+  @today += 1
+  check = Check { now: noon(@today) - gap, watched: 24h - gap, unbroken_since: @unbroken_since }
+  @history.pass_time(check, [], @policy)
+  @look_away(0)
+}
+
+fn Story.missed_visits(self) -> Int? {
+  @history.callers[user()].missed_visits(@history.counted_days(@policy))
 }
 
 fn Story.is_unused(self) -> Bool { @history.is_unused(@policy) }
@@ -175,6 +188,76 @@ test "a health checker that's found to be a user makes the service start over" {
   story.policy.health_checkers.clear()
   story.history.apply(story.policy)
   expect story.history.progress.phase is :starting and story.history.progress.quiet == 0s
+}
+
+test "a day counts if its gap is no longer than today's policy allows, and 0s allows no break" {
+  var story = after_weekly_calls(user())
+  gap = each(0s, 10m, 1h)
+  for _ in 0..9 { story.watch_with_gap(gap) }
+  allowed_gap = each(0s, 1us, 10m - 1us, 10m, 1h)
+  story.policy.allowed_gap = allowed_gap
+  expect story.missed_visits() == if allowed_gap > 0s and gap <= allowed_gap { 1 } else { 0 }
+}
+
+test "a day doesn't count until it's over, however little of it is left" {
+  var story = after_weekly_calls(user())
+  story.policy.allowed_gap = 1h
+  story.watch(8)
+  check = Check {
+    now: noon(story.today) + 12h - 1s,
+    watched: 12h - 1s,
+    unbroken_since: story.unbroken_since,
+  }
+
+  story.history.pass_time(check, [], story.policy)
+  expect story.missed_visits() == 0
+}
+
+test "an allowed gap isn't quiet time, and makes no difference to which habits are found" {
+  var story = Story.new()
+  story.policy.allowed_gap = 1h
+  for _ in 0..3 { story.watch_with_gap(1h) }
+  expect story.history.progress.quiet <= 23h * 3
+
+  // If the days counted here, the week with no call would break the row.
+  for week in 0..4 {
+    if week != 2 { story.call(user()) }
+    for _ in 0..7 { story.watch_with_gap(1m) }
+  }
+
+  expect story.history.callers[user()].habits == [:weekly(4)]
+}
+
+test "a new port has the days with gaps forgotten too" {
+  var story = after_weekly_calls(user())
+  story.policy.allowed_gap = 1h
+  for _ in 0..9 { story.watch_with_gap(1m) }
+  expect story.missed_visits() == 1
+  story.history.listen_at(Set.of([":80"]))
+  expect story.missed_visits() == 0
+}
+
+// From before gaps were recorded. Its weekly caller last came on January 18, the retirer was
+// restarted on February 1, and its last check was at noon on February 15. All three are Mondays.
+const earlier_history =
+  "854344c84b46784e859c9e811b247828195751195851195951195a51195b51195c51195d51195e51195f51196051"
+    + "196151196251196351196451196551196651196751196851196951196a51196b51196c51196d51196e51196f5119"
+    + "7051197151197351197451197551197651197751197851197951197a51197b51197c51197d51197e51197f511e00"
+    + "b0fb1f8a670660875144bb58678c22d878e88ced75f50100001d0080d3549201c032a3041c0000bbeea062630400"
+    + "1b0700000a86ee002e2f1a3cd79f85b50cb863195651195d51196451000361c1c7b1011e00f0a53a3d64061e0030"
+    + "6ddc566506"
+
+test "an earlier build's history opens, and only the days that it counted count" {
+  var story = Story.new()
+  story.history = bytes.try_decode<History>(codec.from_hex(earlier_history) else panic("not hex"))
+    else panic("it can't be decoded")
+  story.today = day("2027-02-15")
+  story.policy.allowed_gap = 1h
+  story.look_away(0)
+  story.watch(2)
+  expect story.missed_visits() == 2
+  for _ in 0..7 { story.watch_with_gap(1m) }
+  expect story.missed_visits() == 3
 }
 
 type Days = Int where 1 <= it <= 12

@@ -55,6 +55,17 @@ test "a config with a mistake is refused, with the reason" {
   expect refusal(from, to).contains(reason)
 }
 
+test "an allowed gap that isn't from 0s to 1h is refused by name" {
+  gap = `"allowed_gap": ` + each(`"61m"`, `"1h1ms"`, `"-1s"`, `"soon"`, `""`, "600", "true")
+  (from, to) =
+    each((`"trials": 2`, `"trials": 2, ` + gap), (`"stop"`, `"policy": { ` + gap + ` }, "stop"`))
+  expect refusal(from, to).contains("allowed_gap")
+}
+
+test "allowing 0s for a gap doesn't allow it for the quiet period" {
+  expect refusal(`"1m"`, `"0s", "allowed_gap": "10m"`).contains("quiet_period")
+}
+
 test "two services can't share a name, a port or a backend" {
   (name, port, backend, reason) = each(
     ("payroll", 8091, 9001, "two are named payroll"),

@@ -2,6 +2,7 @@
 import addr
 
 pub type Length = Duration where it > 0s
+pub type Gap = Duration where 0s <= it <= 1h
 pub type Count = Int where it >= 1
 
 pub data Policy {
@@ -11,6 +12,7 @@ pub data Policy {
   between_trials: Length = 24h,
   trials: Count = 3,
   missed_visits: Count = 3,
+  allowed_gap: Gap = 0s,
 }
 
 pub fn Policy.is_health_checker(self, address: addr.Addr) -> Bool {

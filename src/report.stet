@@ -6,6 +6,7 @@ import ./caller { Caller }
 import ./habits { Habit }
 import ./history { History }
 import ./policy { Policy }
+import ./watch { WatchedDays }
 
 pub data Subject {
   name: Text,
@@ -104,12 +105,13 @@ fn Subject.users_table(self) -> Text {
   var rows: List<List<Text>> = [
     ["Caller", "Calls", "First seen", "Last seen", "Habit", "Missed visits"],
   ]
-  for address in users { rows.push(@row(address, @history.callers[address])) }
+  counted = @history.counted_days(@policy)
+  for address in users { rows.push(@row(address, @history.callers[address], counted)) }
   unicode.format_table(rows, [:left, :right])
 }
 
-fn Subject.row(self, address: Addr, user: Caller) -> List<Text> {
-  missed = user.missed_visits(@history.watched).map(count => {
+fn Subject.row(self, address: Addr, user: Caller, counted: WatchedDays) -> List<Text> {
+  missed = user.missed_visits(counted).map(count => {
     if count < @policy.missed_visits {
       "{count} of {@policy.missed_visits}"
     } else {

@@ -71,7 +71,7 @@ pub fn Watch.check(
   }
 }
 
-// The days that were watched from midnight to midnight, without a break.
+// Days that are over, and were watched from midnight to midnight. `add` allows no break in one.
 pub type WatchedDays { pub readonly days: Set<Day> = Set() }
 
 pub WatchedDays is Bytes
@@ -99,6 +99,10 @@ pub fn WatchedDays.add(edit self, check: Check) {
   // If the date was set back, these days will come again, and may not be watched then.
   @days.retain(day => day < today)
   if day_of(check.unbroken_since) < today - 1 { @days.add(today - 1) }
+}
+
+pub fn WatchedDays.plus(self, more: [Day]) -> WatchedDays {
+  WatchedDays { days: @days.union(Set.of(more)) }
 }
 
 // Whether every day from `first` to `last` was watched.
