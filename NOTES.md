@@ -20,8 +20,8 @@
 - Time that wasn't watched pauses the quiet period or the trial, and doesn't reset it. The same goes for time when saves fail, though calls are still relayed and services still woken. While a save only hangs, time counts, but nothing is stopped.
 - A freeze is only noticed if it makes a check late, so one that's shorter than `check_every` may count as watched.
 - Days are in UTC. A weekly habit is three visits in a row within a day of one weekday. A monthly habit is two in a row within three days of one date, apart from visits in a weekly run. A visit that was due while the retirer wasn't watching doesn't break the row.
-- A day counts toward missed visits once it's over, if it was watched without a break, or `allowed_gap` is above `"0s"` and the day's unwatched time adds up to no more than that. A gap runs from the last check before it to the first one after, or from the last saved check after a crash, and is split at midnight. Habits are found as if `allowed_gap` were `"0s"`.
-- No gap is allowed on a day when the date was set back, by either the old date or the new. Nor is one on a day that an earlier build made checks on, or on the day of the last check before a new port. A date that's set back while the retirer is down is only noticed if it's then before the last saved check.
+- A day counts toward missed visits once it's over, if it was watched without a break, or `allowed_gap` is above `"0s"` and the day's unwatched time adds up to no more than that. A gap begins when the retirer is told to stop, or else at the last check before it, which after a crash is the last saved one. It's split at midnight. Habits are found as if `allowed_gap` were `"0s"`.
+- No gap is allowed on a day when the date was set back, by either the old date or the new. Nor is one on a day that an earlier build made checks on, or on the day of the last check before a new port. A date that's set back while the retirer is down is only noticed if it's then before the gap began.
 - The visits that the report shows as not watched are those whose days were all over at the last saved check.
 - If the date is set back, the days that come again have to be watched again. A call is never dated before the latest check. A regular caller whose last call was dated in the future misses nothing until then, or until it calls again.
 - Habits are learned from a caller's latest 128 days with a call. A caller with several habits has to miss the configured number of visits of each.

@@ -6,6 +6,7 @@ import ./watch { Check, Day, day_of }
 pub type Coverage {
   pub readonly times: Map<Day, Duration> = Map(),
   pub readonly in_doubt: Set<Day> = Set(),  // the days whose gaps can't be measured
+  pub readonly until: Moment? = none,
 }
 
 pub Coverage is Bytes
@@ -14,14 +15,15 @@ pub fn Coverage.new() -> Coverage { Coverage {} }
 
 fn midnight(day: Day) -> Moment { Moment.epoch() + 24h * day }
 
+// `last_check` is the history's, which may be from before this record began.
 pub fn Coverage.add(edit self, check: Check, last_check: Moment?) {
   require check.watched >= 0s
 
   began = check.now - check.watched
   today = day_of(check.now)
-  if last_check is some(last) {
+  if (@until else last_check) is some(last) {
     // That check was an earlier build's, or came before a new port.
-    if not @times.has(day_of(last)) { @in_doubt.add(day_of(last)) }
+    if @until is none { @in_doubt.add(day_of(last)) }
 
     // A check can't know that the date was set back while the retirer was down.
     if check.is_set_back or began < last {
@@ -29,6 +31,8 @@ pub fn Coverage.add(edit self, check: Check, last_check: Moment?) {
       @times.retain((day, _) => day < today)
     }
   }
+
+  @until = check.now
 
   for day in day_of(began)..=today {
     @times.get_or_insert(day, 0s) += min(check.now, midnight(day) + 24h) - max(began, midnight(day))

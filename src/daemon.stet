@@ -9,7 +9,7 @@ import ./history { History }
 import ./station { State, Station }
 import ./store
 import ./warden
-import ./watch { Reading, Watch }
+import ./watch { Check, Reading, Watch }
 
 // The mere passing of time is saved this seldom, since losing it only delays a verdict.
 pub const checks_per_save = 12
@@ -65,17 +65,23 @@ fn read_clocks() -> Reading { Reading { date: Clock.now(), steady: Clock.monoton
 fn keep_time(service: Service) {
   claim before Watch.check(_, _, interval, _) { interval == service.check_every }
   claim before Station.pass_time(check) { last Watch.check(_, _, _, _) returned check }
+  claim before Station.end_watch(check) { last Watch.check(_, _, _, _) returned check }
 
   var watch = Watch.begin(read_clocks()), checks = 0
   loop {
-    // What stops a save, such as having no file descriptors left, may be keeping callers out too.
-    may_miss_calls = Station.disk() is :failing
-    check = watch.check(read_clocks(), service.check_every, may_miss_calls)
+    check = next_check(edit watch, service)
     Station.pass_time(check)
     if check.is_set_back or checks % checks_per_save == 0 { Station.request_save() }
     checks += 1
-    if tasks.sleep(service.check_every) is not :woke { return }
+    if tasks.sleep(service.check_every) is not :woke { break }
   }
+
+  Station.end_watch(next_check(edit watch, service))
+}
+
+fn next_check(edit watch: Watch, service: Service) -> Check {
+  // What stops a save, such as having no file descriptors left, may be keeping callers out too.
+  watch.check(read_clocks(), service.check_every, may_miss_calls: Station.disk() is :failing)
 }
 
 fn keep_saved(service: Service, folder: Path) {

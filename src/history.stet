@@ -30,8 +30,9 @@ pub type History {
 
   // Only a check earns anything, asks for a stop or retires the service.
   claim every method except [pass_time] { @last_check == old @last_check }
-  claim every method except [pass_time, listen_at] {
-    identical(@watched, old @watched) and identical(@coverage, old @coverage)
+  claim every method except [pass_time, listen_at] { identical(@watched, old @watched) }
+  claim every method except [pass_time, end_watch, listen_at] {
+    identical(@coverage, old @coverage)
   }
   claim every method except [pass_time] {
     has_same_standing(old @progress, @progress)
@@ -231,6 +232,14 @@ pub fn History.pass_time(edit self, check: Check, connected: [Addr], policy: Pol
   @progress.add_quiet_time(check.watched)
   @progress.stop_if_quiet(policy)
   if @progress.is_trial_over(policy) { @progress.pass_trial(policy, @are_regulars_gone(policy)) }
+}
+
+// The gap that a restart leaves begins here, and not at the check before. That time earns nothing
+// else, since there's nobody left to act on it.
+pub fn History.end_watch(edit self, check: Check) {
+  require check.watched >= 0s
+
+  @coverage.add(check, @last_check)
 }
 
 fn History.are_regulars_gone(self, policy: Policy) -> Bool {

@@ -1,6 +1,6 @@
 // Scenes that last for months, to try habits from the call to the report.
 import tasks
-import server/scenarios { send_sigterm, start }
+import server/scenarios { send_sigterm, start, wait, write_file }
 import ./stage { FakePayroll, Payroll, brisk, call, play, report }
 
 with scenarios, Payroll = FakePayroll.new()
@@ -44,5 +44,38 @@ test "a weekly caller's visit isn't missed if the retirer restarted around it" {
     expect report().contains("weekly (Mon)  2 of 3") and not is_ready()
     pass_days(16)
     expect is_ready()
+  })
+}
+
+fn allowing(gap: Str) -> Text {
+  daily_config().replace(`"trials": 2`, `"trials": 2, "allowed_gap": "` + gap + `"`)
+}
+
+// From a Monday at 09:00. After the first, each restart comes 55 minutes after a check.
+fn restart_on_sundays(weeks: Int) {
+  for _ in 0..weeks {
+    pass_days(6)
+    wait(1m)
+    send_sigterm()
+    wait(5m)
+    start([])
+    _ = tasks.sleep(24h - 6m)
+  }
+}
+
+test "Sunday restarts only hold up a monthly caller's service if they're longer than is allowed" {
+  set_time_limit(120s)
+  play(allowing("6m"), () => {
+    expect call("desk") == "hello"
+    pass_days(28)
+    expect call("desk") == "hello"
+    restart_on_sundays(20)
+    expect report().contains("4, so it's gone") and is_ready() and not Payroll.is_up()
+
+    write_file("retirer.json", allowing(each("0s", "4m")))
+    expect report().contains("0 of 3") and not is_ready()
+    start([])
+    wait(5s)
+    expect Payroll.is_up()
   })
 }

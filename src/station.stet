@@ -13,6 +13,7 @@ pub shared port Station = State {
   arrive,
   leave,
   pass_time,
+  end_watch,
   progress,
   add_outcome,
   request_save,
@@ -46,7 +47,7 @@ pub type State {
 }
   claim every id, _ in @connections { id <= @next_id }
   claim every method except [arrive, leave] { identical(@connections, old @connections) }
-  claim every method except [arrive, leave, pass_time, add_outcome] {
+  claim every method except [arrive, leave, pass_time, end_watch, add_outcome] {
     identical(@history, old @history)
   }
 
@@ -114,6 +115,8 @@ fn State.pass_time(edit self, check: Check) {
   @history.pass_time(check, @connections.values(), @policy)
   if @history.progress.phase != phase { @request_save() }
 }
+
+fn State.end_watch(edit self, check: Check) { @history.end_watch(check) }
 
 fn State.progress(self) -> Progress { @history.progress }
 
