@@ -64,6 +64,17 @@ pub fn Caller.missed_visits(self, watched: WatchedDays) -> Int? {
   @habits.map(habit => habit.missed_since(last_call, watched)).min()
 }
 
+// The visits that it may have missed unseen, by the habit that has missed the fewest. If several
+// have, it's the most that any of them has.
+pub fn Caller.unwatched_visits(self, today: Day, watched: WatchedDays) -> Int? {
+  last_call = day_of(@last_seen)
+  fewest = try @missed_visits(watched)
+  @habits
+    .filter(habit => habit.missed_since(last_call, watched) == fewest)
+    .map(habit => habit.unwatched_since(last_call, today, watched))
+    .max()
+}
+
 // Whether this is a regular user that may yet come back.
 pub fn Caller.is_expected(self, watched: WatchedDays, visits_to_miss: Int) -> Bool {
   claim result

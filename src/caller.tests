@@ -30,6 +30,20 @@ test "a caller with two habits has to miss enough visits of each" {
   expect not caller.is_expected(enough, 3) and caller.missed_visits(enough) == 3
 }
 
+test "unwatched visits go by the habit that has missed the fewest, and the most among ties" {
+  first = day("2027-01-15")
+  last_call = day("2027-03-17")
+  var caller = Caller.new(noon(last_call), false)
+  caller.habits = each([:weekly(3), :monthly(15)], [:monthly(15), :weekly(3)])
+  today = day("2027-05-21")
+
+  // Nine weekly visits were due, and two monthly ones.
+  expect caller.unwatched_visits(today, watched_days(first, last_call)) == 9
+  expect caller.unwatched_visits(today, watched_days(first, day("2027-03-25"))) == 2
+  expect caller.unwatched_visits(today, watched_days(first, day("2027-04-18"))) == 1
+  expect caller.unwatched_visits(today, watched_days(first, today - 1)) == 0
+}
+
 type Shift = Int where -3 <= it <= 3
 type Shifts = List<Shift> where it.size <= 8
 type Start = Int where 0 <= it < 400

@@ -50,6 +50,16 @@ pub fn Habit.missed_since(self, last_call: Day, watched: WatchedDays) -> Int {
   watched.days.count(day => day - @slack() > last_call and @was_watched_for(day, watched))
 }
 
+// The visits since then whose days were all over before `today`, but weren't all watched.
+pub fn Habit.unwatched_since(self, last_call: Day, today: Day, watched: WatchedDays) -> Int {
+  var count = 0
+  for due in last_call + @slack() + 1..today - @slack() {
+    if @is_due(due) and not @was_watched_for(due, watched) { count += 1 }
+  }
+
+  count
+}
+
 // A caller may have several habits, such as one for each working day and one for the month's end.
 pub fn learn(visits: Set<Day>, watched: WatchedDays) -> List<Habit> {
   var weekly = List<Habit>(), monthly = List<Habit>()

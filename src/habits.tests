@@ -106,6 +106,30 @@ test "missed weekly visits match a plain count" (last_call: Offset, breaks: List
   expect Habit.weekly(1).missed_since(monday() + last_call, watched) == expected
 }
 
+test "unwatched weekly visits match a plain count" (
+  last_call: Offset,
+  today: Offset,
+  breaks: List<Offset>,
+) {
+  var expected = 0
+  for due in 7..60 by 7 {
+    is_spoiled = breaks.any(at => due - 1 <= at <= due + 1)
+    if last_call < due - 1 and due + 1 < today and is_spoiled { expected += 1 }
+  }
+
+  watched = watched_days(monday(), monday() + today - 1, breaks.map(at => monday() + at))
+  expect Habit.weekly(1).unwatched_since(monday() + last_call, monday() + today, watched)
+    == expected
+}
+
+test "a monthly visit isn't unwatched until its last day is over, or if the caller came for it" {
+  (monthly, nothing) = (Habit.monthly(15), WatchedDays.new())
+  expect monthly.unwatched_since(day("2027-01-11"), day("2027-01-18"), nothing) == 0
+  expect monthly.unwatched_since(day("2027-01-11"), day("2027-01-19"), nothing) == 1
+  expect monthly.unwatched_since(day("2027-01-12"), day("2027-01-19"), nothing) == 0
+  expect monthly.unwatched_since(day("2099-01-15"), day("2027-01-19"), nothing) == 0
+}
+
 test "stray visits and outages never leave a regular caller without a habit" (
   strays: List<Offset>,
   breaks: List<Offset>,

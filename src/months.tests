@@ -24,7 +24,7 @@ test "a monthly caller keeps a service from being unused, until it has missed th
     pass_days(31)
     expect call("desk") == "hello"
     pass_days(94)  // It's July 4, so the third visit could still come.
-    expect report().contains("monthly (day 1)  2 of 3") and not is_ready()
+    expect report().contains("monthly (day 1)  2 of 3\n") and not is_ready()
     pass_days(41)  // The sixth trial is over.
     expect report().contains("monthly (day 1)  4, so it's gone") and is_ready()
   })
@@ -41,9 +41,9 @@ test "a weekly caller's visit isn't missed if the retirer restarted around it" {
     send_sigterm()
     start([])
     pass_days(16)
-    expect report().contains("weekly (Mon)  2 of 3") and not is_ready()
+    expect report().contains("weekly (Mon)  2 of 3 (1 not watched)\n") and not is_ready()
     pass_days(16)
-    expect is_ready()
+    expect report().contains("weekly (Mon)  4, so it's gone\n") and is_ready()
   })
 }
 
@@ -73,7 +73,7 @@ test "Sunday restarts only hold up a monthly caller's service if they're longer 
     expect report().contains("4, so it's gone") and is_ready() and not Payroll.is_up()
 
     write_file("retirer.json", allowing(each("0s", "4m")))
-    expect report().contains("0 of 3") and not is_ready()
+    expect report().contains("0 of 3 (4 not watched)\n") and not is_ready()
     start([])
     wait(5s)
     expect Payroll.is_up()

@@ -6,7 +6,7 @@ import ./caller { Caller }
 import ./habits { Habit }
 import ./history { History }
 import ./policy { Policy }
-import ./watch { WatchedDays }
+import ./watch { Day, WatchedDays, day_of }
 
 pub data Subject {
   name: Text,
@@ -82,7 +82,7 @@ fn Subject.details(self) -> Text {
   text.add(
     " {progress.trials_passed.with_noun("trial", "trials")} passed ({@policy.trials} needed)\n"
   )
-  text.add(@users_table())
+  text.add(@users_table(day_of(last_check)))
 
   checkers = @history.callers.filter_map((address, known) => {
     if known.is_health_checker { "{address}" } else { none }
@@ -96,7 +96,7 @@ fn Subject.details(self) -> Text {
 }
 
 // The latest to have called comes first.
-fn Subject.users_table(self) -> Text {
+fn Subject.users_table(self, today: Day) -> Text {
   var users =
     @history.callers.keys().filter(address => not @history.callers[address].is_health_checker)
   if users.is_empty() { return "No user has called\n" }
@@ -106,16 +106,21 @@ fn Subject.users_table(self) -> Text {
     ["Caller", "Calls", "First seen", "Last seen", "Habit", "Missed visits"],
   ]
   counted = @history.counted_days(@policy)
-  for address in users { rows.push(@row(address, @history.callers[address], counted)) }
+  for address in users {
+    rows.push(@row(address, @history.callers[address], today, counted))
+  }
+
   unicode.format_table(rows, [:left, :right])
 }
 
-fn Subject.row(self, address: Addr, user: Caller, counted: WatchedDays) -> List<Text> {
+fn Subject.row(self, address: Addr, user: Caller, today: Day, counted: WatchedDays) -> List<Text> {
   missed = user.missed_visits(counted).map(count => {
-    if count < @policy.missed_visits {
-      "{count} of {@policy.missed_visits}"
-    } else {
+    if count >= @policy.missed_visits {
       "{count}, so it's gone"
+    } else if user.unwatched_visits(today, counted) is some(unwatched) and unwatched > 0 {
+      "{count} of {@policy.missed_visits} ({unwatched} not watched)"
+    } else {
+      "{count} of {@policy.missed_visits}"
     }
   })
 
