@@ -62,7 +62,7 @@ A visit is only missed if all the days on which it might have come count: 3 for 
 
 `":8443"` is every IPv4 address. If the service has IPv6 callers too, listen at `"[::]:8443"`.
 
-`stop` and `start` are run by `sh -c`. They have to return, and be safe to repeat. A service stays as it is when the retirer exits or it's taken out of the config, so **start a stopped service yourself if you give up on retiring it.** Restart the retirer to take up a changed config.
+`stop` and `start` are run by `sh -c`. They have to return, and be safe to repeat. A service stays as it is when the retirer exits or it's taken out of the config, so **start a stopped service yourself if you give up on retiring it.** Restart the retirer to take up a changed config. It reads the histories of builds from before `allowed_gap`, but those can't read its own, so copy the data folder if you may go back to one.
 
 To rename a service, stop the retirer, and rename its `NAME.history` in the data folder too. If you forget, `run` refuses to start, and names the file. It does so when a service has no history, and one of its listen addresses is in the history of a name that's no longer in the config. If the service isn't the same one, start it and remove that file. If you swap or reuse names, `run` starts, and only warns in its log. It can't tell if you change a service's name and all of its listen addresses at once.
 
@@ -85,7 +85,9 @@ Each proof is about one call of a function, or about every method of a service's
 
 **Which time counts**
 - A check counts no time if it's over 2 seconds late, or the two clocks disagree by more than that. Quiet time and trial time grow only at a check, and by no more than it counted.
-- A day counts as watched only if one unbroken watch began before it and lasted beyond it. After a check, only the days before its date count, whatever was done to the date. A new port has them all forgotten.
+- A day counts as unbroken only if one watch began before it and lasted beyond it. Any other day counts toward missed visits exactly when today's `allowed_gap` is above `"0s"`, the time that was recorded for the day falls short of 24 hours by no more than that, and the day is over and not in doubt.
+- A check, or the end of a run, records no more for a day than the part of its watched time that fell on that day. If it finds the date set back, the days at both ends are in doubt from then on. That it records all of that time is only tested.
+- After a check, only the days before its date count, whatever was done to the date. A new port has them all forgotten.
 
 **Users and health checkers**
 - Every connection that's answered is noted before the service is contacted, and stays on the list of open ones until it's reported to have ended.
@@ -102,14 +104,14 @@ Each proof is about one call of a function, or about every method of a service's
 - No service is watched, stopped or started until the check for renamed services has passed. What that check finds is only tested.
 
 **The verdict**
-- The services that are ready for removal are exactly those that aren't marked NOT BEING WATCHED, were left stopped after enough quiet time and enough trials, the last no shorter than `first_trial`, and whose users have missed enough visits of every habit that was found. A visit is missed only if the caller hasn't called since, and each day that it could have come on was watched from start to end. The days on which a visit is due, and when a service is marked, are only tested.
+- The services that are ready for removal are exactly those that aren't marked NOT BEING WATCHED, were left stopped after enough quiet time and enough trials, the last no shorter than `first_trial`, and whose users have missed enough visits of every habit that was found. A visit is missed only if the caller hasn't called since, and each day that it could have come on counts. The days on which a visit is due, and when a service is marked, are only tested.
 
 **Relaying**
 - Before anything is relayed to either side, its connection is set to be reset when it closes. One side is only told that the other has finished if it has, and every write to that side succeeded. That the bytes are the same is only tested.
 
 ## What's only tested
 
-Besides the above: that a waiting user is let through once the service is up, that a start is retried, that a connection ends when a side has gone, that no time counts while saves fail, reading the config, writing and reading the saved history, and wording the report. The tests run the real program on a simulated machine, through months of calls, crashes, power cuts, full disks and changes of date, and through generated stories that mix calls, outages and changes of date. test/run.py uses real sockets and commands, with broken uploads, every way to end a connection, a log that nobody reads, a 256 MB stream and 10,000 callers.
+Besides the above: that a waiting user is let through once the service is up, that a start is retried, that a connection ends when a side has gone, that no time counts while saves fail, reading the config, writing and reading the saved history, counting the visits that weren't watched, and wording the report. The tests run the real program on a simulated machine, through months of calls, crashes, power cuts, full disks and changes of date, and through generated stories that mix calls, outages and changes of date. test/run.py uses real sockets and commands, with broken uploads, every way to end a connection, a log that nobody reads, a 256 MB stream and 10,000 callers.
 
 The config and a saved history are checked when they're read. Indexes and arithmetic that the compiler can't prove safe are checked as the program runs, and nothing proves that it never panics.
 
@@ -117,7 +119,7 @@ The config and a saved history are checked when they're read. Indexes and arithm
 
 | In src/ | What it has |
 |-|-|
-| watch, habits, caller, policy, progress, history | The rules, which use no ports |
+| watch, coverage, habits, caller, policy, progress, history | The rules, which use no ports |
 | rules | The terms that the claims are written in |
 | daemon, station | Each service's tasks, and the state that they share |
 | door, relay | Answering and relaying calls |

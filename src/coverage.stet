@@ -15,9 +15,34 @@ pub fn Coverage.new() -> Coverage { Coverage {} }
 
 fn midnight(day: Day) -> Moment { Moment.epoch() + 24h * day }
 
+spec fn Coverage.time_on(self, day: Day) -> Duration { max(@times.get(day) else 0s, 0s) }
+
+// How much of the time that a check counted fell on `day`.
+spec fn share_of(day: Day, check: Check) -> Int {
+  day_length = 86_400_000_000
+  ended = check.now.micros()
+  max(min(ended, (day + 1) * day_length) - max(ended - check.watched.micros(), day * day_length), 0)
+}
+
+// A day gains no more than its share of what the check counted. If any of that time could have been
+// counted before, the days at both ends are in doubt, and they stay so.
+pub spec fn Coverage.follows(self, before: Coverage, check: Check) -> Bool {
+  @until == check.now
+    and (every day, time in @times {
+      time.micros() <= before.time_on(day).micros() + share_of(day, check)
+    })
+    and (every day in before.in_doubt { @in_doubt.has(day) })
+    and if before.until is some(last) and (check.is_set_back or check.now - check.watched < last) {
+      @in_doubt.has(day_of(last)) and @in_doubt.has(day_of(check.now))
+    }
+}
+
 // `last_check` is the history's, which may be from before this record began.
 pub fn Coverage.add(edit self, check: Check, last_check: Moment?) {
   require check.watched >= 0s
+
+  claim @follows(old self, check)
+  claim if old @until is none and last_check is some(last) { @in_doubt.has(day_of(last)) }
 
   began = check.now - check.watched
   today = day_of(check.now)
@@ -34,7 +59,12 @@ pub fn Coverage.add(edit self, check: Check, last_check: Moment?) {
 
   @until = check.now
 
-  for day in day_of(began)..=today {
+  for day in day_of(began)..today + 1 {
+    invariant every known, time in @times {
+      time.micros()
+        <= (old self).time_on(known).micros() + if known < day { share_of(known, check) } else { 0 }
+    }
+
     @times.get_or_insert(day, 0s) += min(check.now, midnight(day) + 24h) - max(began, midnight(day))
   }
 }

@@ -97,3 +97,39 @@ test "the day of an earlier build's last check has no gap that's short enough" {
   sentry.watch_until("03-03T00:00")
   expect not sentry.can_count("03-01") and sentry.can_count("03-02")
 }
+
+type Minutes = Int where 0 <= it <= 900
+type Event = watch(Minutes) | restart(Minutes) | sleep(Minutes) | set_back(Minutes)
+type Events = List<Event> where it.size <= 20
+
+fn Sentry.minute(self) -> Int { (@watch.last.date - Moment.epoch()) / 1m }
+
+test "each day's gap matches a plain list of the minutes that were watched" (events: Events) {
+  var sentry = Sentry.new(), watched = Set<Int>(), spoiled = Set<Int>()
+  first = sentry.minute() / 1440
+  sentry.restart(0s)
+  for event in events {
+    from = sentry.minute()
+    match event {
+      :watch(minutes) => for minute in from..from + minutes {
+        sentry.check(sentry.after(1m, 1m))
+        watched.add(minute)
+      }
+      :restart(minutes) => sentry.restart(1m * minutes)
+      :sleep(minutes) => sentry.check(sentry.after(1m * minutes, 0s))
+      :set_back(minutes) => {
+        sentry.check(sentry.after(-1m * (minutes + 1), 0s))
+        spoiled.extend([from / 1440, sentry.minute() / 1440])
+        watched.retain(minute => minute < sentry.minute())
+      }
+    }
+  }
+
+  for on in first - 15..first + 15 {
+    gap = 24h - 1m * watched.count(minute => minute / 1440 == on)
+    expect not sentry.coverage.is_enough(on, gap - 1us)
+    if gap < 24h {
+      expect sentry.coverage.is_enough(on, gap) == not spoiled.has(on)
+    }
+  }
+}

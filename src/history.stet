@@ -81,6 +81,10 @@ pub fn History.counted_days(self, policy: Policy) -> WatchedDays {
           and not @coverage.in_doubt.has(day))
   }
 
+  claim if @last_check is some(checked) and every day in @watched.days { day < day_of(checked) } {
+    every day in result.days { day < day_of(checked) }
+  }
+
   // Even a restart that takes no time is a break.
   if policy.allowed_gap == 0s { return @watched }
   today = day_of(@last_check else return @watched)
@@ -160,6 +164,7 @@ pub fn History.pass_time(edit self, check: Check, connected: [Addr], policy: Pol
   claim @progress.time_in_phase <= max(before.time_in_phase + check.watched, 0s)
   claim @watched.follows(old @watched, check) and @last_check == check.now
   claim every day in @watched.days { day < day_of(check.now) }
+  claim @coverage.follows(old @coverage, check)
 
   // A service is only stopped when nobody is using it, and it has been quiet long enough.
   claim if has_user { has_started_over(before, @progress) }
@@ -238,6 +243,8 @@ pub fn History.pass_time(edit self, check: Check, connected: [Addr], policy: Pol
 // else, since there's nobody left to act on it.
 pub fn History.end_watch(edit self, check: Check) {
   require check.watched >= 0s
+
+  claim @coverage.follows(old @coverage, check)
 
   @coverage.add(check, @last_check)
 }
