@@ -62,6 +62,17 @@ test "an allowed gap that isn't from 0s to 1h is refused by name" {
   expect refusal(from, to).contains("allowed_gap")
 }
 
+test "a report can be made with allowed gaps, before anything has been watched" {
+  config = brisk
+    .replace(`"trials": 2`, `"trials": 2, "allowed_gap": "1h"`)
+    .replace(`"stop"`, `"policy": { "allowed_gap": "0s" }, "stop"`)
+    .replace(`"services": [`, second_service("web", 8091, 9001))
+  scenarios.run(main, autostart: false, files: [("c.json", config), ("data/keep", "")], () => {
+    expect run_command("report --config c.json --data data").stdout
+      == "Ready for removal: none\n\nweb: not watched yet\n\npayroll: not watched yet\n"
+  })
+}
+
 test "allowing 0s for a gap doesn't allow it for the quiet period" {
   expect refusal(`"1m"`, `"0s", "allowed_gap": "10m"`).contains("quiet_period")
 }

@@ -250,9 +250,9 @@ def test_a_connection_is_use_while_one_end_can_still_send():
 
 
 def test_a_log_that_nobody_reads_holds_up_no_call():
-    with retirer("1h", other_services=[service_at("127.2.0.1", "down")], log=subprocess.PIPE):
+    with retirer("1h", other_services=[service_at("127.3.0.1", "down")], log=subprocess.PIPE):
         for _ in range(2000):  # Each gets a line in the log, and a pipe holds about a thousand.
-            assert is_reset(lambda: socket.create_connection(("127.2.0.1", PORT), 20).recv(1))
+            assert is_reset(lambda: socket.create_connection(("127.3.0.1", PORT), 20).recv(1))
         assert call() == b"hello"
 
 
@@ -270,6 +270,21 @@ def test_many_callers():
     wait_until(lambda: report().count("  127.1.") == len(sources))
 
 
+def test_a_rename_is_refused_among_odd_leftovers():
+    """The history is the one with 10,000 callers."""
+    with open("data/junk.history", "w") as file:
+        file.write("not a history\n")
+    os.mkfifo("data/fifo.history")
+    os.symlink("nowhere", "data/link.history")
+    before = sorted(os.listdir("data"))
+    with open("retirer.json", "w") as file:
+        json.dump({"services": [service_at("localhost", "wages")]}, file)
+    result = subprocess.run([PROGRAM, "run", *OPTIONS], capture_output=True, text=True, timeout=60)
+    assert result.returncode == 1 and "data/payroll.history" in result.stderr, result
+    assert sorted(os.listdir("data")) == before
+    assert report() == "Ready for removal: none\n\nwages: not watched yet\n"
+
+
 def main():
     _, most_files = resource.getrlimit(resource.RLIMIT_NOFILE)
     resource.setrlimit(resource.RLIMIT_NOFILE, (min(most_files, 16384), most_files))
@@ -285,6 +300,7 @@ def main():
             test_a_broken_connection_is_passed_on()
             test_the_answer_to_a_refused_upload_is_passed_on()
             test_many_callers()
+        test_a_rename_is_refused_among_odd_leftovers()
     finally:
         subprocess.run(STOP, shell=True)
 
