@@ -116,7 +116,14 @@ fn State.pass_time(edit self, check: Check) {
   if @history.progress.phase != phase { @request_save() }
 }
 
-fn State.end_watch(edit self, check: Check) { @history.end_watch(check) }
+fn State.end_watch(edit self, check: Check) {
+  claim @history.progress == old @history.progress
+    and @history.last_check == old @history.last_check
+  claim identical(@history.callers, old @history.callers)
+  claim identical(@history.watched, old @history.watched)
+
+  @history.end_watch(check)
+}
 
 fn State.progress(self) -> Progress { @history.progress }
 
