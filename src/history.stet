@@ -232,6 +232,13 @@ pub fn History.pass_time(edit self, check: Check, connected: [Addr], policy: Pol
     }
 
     _ = @see(address, check.now, policy)
+
+    // These only make the proof quicker.
+    prove every earlier in connected[..index] { connected[..index + 1].has(earlier) }
+    prove connected[..index + 1].has(address)
+    prove every known, was in old @callers {
+      @callers.get(known) is some(now_known) and now_known.remembers(was, @watched)
+    }
   }
 
   @progress.add_quiet_time(check.watched)
