@@ -2,7 +2,7 @@
 
 Stands in front of old TCP services, learns who still calls them, and retires the ones that nobody needs.
 
-It relays each connection, notes the caller's address, and looks for weekly and monthly habits. Once a service has been quiet long enough, it's stopped for a trial. If a user calls, the connection is held while the service is started again, and the service starts over. Otherwise it runs for a while, and then has a trial that's twice as long. It's declared unused, and left stopped, when it has passed enough trials and every regular caller has missed enough visits.
+It relays each connection, notes the caller's address, and looks for weekly and monthly habits. Once a service has been quiet long enough, it's stopped for a trial. If a user calls, the connection is held while the service is started again, and the service starts over. Otherwise it runs for a while, and then has a trial that's twice as long. It's declared unused, and left stopped, when it has passed enough trials and every regular caller has missed enough visits, even if that's in the middle of a further trial.
 
 ## Running it
 
@@ -100,7 +100,7 @@ Each proof is about one call of a function, or about every method of a service's
 - A trial begins exactly when a service that's so marked is reported stopped. That's only reported once the stop command has succeeded and the ports were found silent. Trying all of the ports is only tested.
 - A stop that was given up on stays in doubt until a later one succeeds or the ports are found silent.
 - The stop command is only run after the mark was found to be saved and still in force. Only a finished save counts, and only for what was in it.
-- A trial is passed exactly when it has lasted for the first trial's length, and twice as long as the last one. A service is only retired at the end of one.
+- A trial is passed exactly when it has lasted for the first trial's length, and twice as long as the last one. A service is retired at the first check at which it's stopped for a trial and the rest of the verdict holds, and at no other. An unfinished trial isn't counted as passed.
 - No service is watched, stopped or started until the check for renamed services has passed. What that check finds is only tested.
 
 **The verdict**

@@ -195,6 +195,14 @@ pub fn History.pass_time(edit self, check: Check, connected: [Addr], policy: Pol
       @progress.phase == (if is_last { :retired } else { :starting })
         and @progress.trials_passed == before.trials_passed + 1
         and @progress.last_trial == trial_length
+    } else if before.phase is :on_trial {
+      // One that has passed enough trials needn't finish another.
+      is_done = @progress.quiet >= policy.quiet_period
+        and before.last_trial >= policy.first_trial
+        and before.trials_passed >= policy.trials
+        and @are_regulars_gone(policy)
+      @progress.phase == (if is_done { :retired } else { :on_trial })
+        and has_same_trials(before, @progress)
     } else {
       @progress.phase == before.phase and has_same_trials(before, @progress)
     }
@@ -243,7 +251,11 @@ pub fn History.pass_time(edit self, check: Check, connected: [Addr], policy: Pol
 
   @progress.add_quiet_time(check.watched)
   @progress.stop_if_quiet(policy)
-  if @progress.is_trial_over(policy) { @progress.pass_trial(policy, @are_regulars_gone(policy)) }
+  if @progress.is_trial_over(policy) {
+    @progress.pass_trial(policy, @are_regulars_gone(policy))
+  } else if @progress.is_on_extra_trial(policy) and @are_regulars_gone(policy) {
+    @progress.retire_early(policy)
+  }
 }
 
 // The gap that a restart leaves begins here, and not at the check before. That time earns nothing

@@ -128,8 +128,29 @@ test "a weekly caller has to miss three visits" {
   expect story.history.progress.trials_passed > 2 and not story.is_unused()
   expect story.history.callers[user()].missed_visits(story.history.watched) == 2
 
+  // The third visit could have come yesterday. The fourth trial is left unfinished.
+  expect story.days_until_unused() == 1
+  expect story.history.progress.trials_passed == 3 and story.history.progress.last_trial == 24h * 4
+}
+
+test "a trial that's still needed isn't cut short, though the regular callers are gone" {
+  var story = after_weekly_calls(user())
+  story.watch(22)
+  story.policy = each(Policy { ..hasty(), trials: 4 }, Policy { ..hasty(), first_trial: 24h * 5 })
+  story.history.apply(story.policy)
+
   // The call's own day, two quiet days, trials of 1, 2, 4 and 8, three runs and seven commands.
   expect 22 + story.days_until_unused() == 1 + 2 + 15 + 3 + 7
+  expect story.history.progress.trials_passed == 4
+}
+
+test "a service that's running between trials gets no verdict until it's stopped again" {
+  var story = after_weekly_calls(user())
+  story.policy = Policy { ..hasty(), between_trials: 24h * 10, trials: 1 }
+  story.watch(23)
+  expect story.missed_visits() == 3 and story.history.progress.phase is :running
+  while story.history.progress.phase is :running { story.watch(1) }
+  expect story.days_until_unused() == 1 and story.history.progress.trials_passed == 1
 }
 
 test "visits that were due in an absence aren't missed" {
@@ -173,7 +194,7 @@ test "a stricter policy takes the verdict back, and the service has another tria
   _ = story.days_until_unused()
   story.policy = each(Policy { ..hasty(), missed_visits: 4 }, Policy { ..hasty(), trials: 5 })
   story.history.apply(story.policy)
-  expect story.history.progress.phase is :starting and story.history.progress.trials_passed == 4
+  expect story.history.progress.phase is :starting and story.history.progress.trials_passed == 3
 }
 
 test "a regular caller that's found to be a health checker is no longer waited for" {

@@ -87,6 +87,21 @@ pub fn Progress.pass_trial(edit self, policy: Policy, are_regulars_gone: Bool) {
   @enter(if @trials_passed >= policy.trials and are_regulars_gone { :retired } else { :starting })
 }
 
+// Whether the service is stopped for a trial that only its regular callers could make necessary.
+pub fn Progress.is_on_extra_trial(self, policy: Policy) -> Bool {
+  @phase is :on_trial
+    and @quiet >= policy.quiet_period
+    and @last_trial >= policy.first_trial
+    and @trials_passed >= policy.trials
+}
+
+// The trial that's under way isn't counted as passed.
+pub fn Progress.retire_early(edit self, policy: Policy) {
+  proved require @is_on_extra_trial(policy)
+
+  @enter(:retired)
+}
+
 // Has the service started again, through no user's call, so it keeps what it has earned.
 pub fn Progress.restart(edit self) { @enter(:starting) }
 
