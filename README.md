@@ -2,7 +2,7 @@
 
 Stands in front of old TCP services, learns who still calls them, and retires the ones that nobody needs.
 
-It relays each connection, notes the caller's address, and looks for weekly and monthly habits. Once a service has been quiet long enough, it's stopped for a trial. If a user calls, the connection is held while the service is started again, and the service starts over. Otherwise it runs for a while, and then has a trial that's twice as long. It's declared unused, and left stopped, when it has passed enough trials and every regular caller has missed enough visits, even if that's in the middle of a further trial.
+It relays each connection, notes the caller's address, and looks for weekly, monthly, quarterly, half-yearly and yearly habits. Once a service has been quiet long enough, it's stopped for a trial. If a user calls, the connection is held while the service is started again, and the service starts over. Otherwise it runs for a while, and then has a trial that's twice as long. It's declared unused, and left stopped, when it has passed enough trials and every regular caller has missed enough visits, even if that's in the middle of a further trial.
 
 ## Running it
 
@@ -56,7 +56,7 @@ A service's `policy` overrides the common one, except that its health checkers a
 | `check_every` | `"5s"` | How often it checks the time, and that stopped services are still stopped. At most `"1h"` |
 | `command_timeout` | `"2m"` | How long a stop or a start may take, including for the ports to close or open |
 
-A visit is only missed if all the days on which it might have come count: 3 for a weekly habit, and 7 for a monthly one. So on a machine that restarts every week, a service with a monthly caller is never declared unused, unless `allowed_gap` covers the restart. The report then says why: `0 of 3 (4 not watched)` means that 4 visits have been due since its last call, on days that didn't all count. The setting covers crashes, freezes and failing saves too, but a gap is never quiet time or trial time. It applies to past days as well, so lowering it can take a verdict back. A freeze or a failing save is measured from check to check, and a crash from the last saved check, which can be 12 checks earlier. So keep `check_every` well below `allowed_gap`.
+A visit is only missed if all the days on which it might have come count: 3 for a weekly habit, 7 for a monthly one, and 15 for a longer one. So on a machine that restarts every week, a service with a monthly caller is never declared unused, unless `allowed_gap` covers the restart. The report then says why: `0 of 3 (4 not watched)` means that 4 visits have been due since its last call, on days that didn't all count. The setting covers crashes, freezes and failing saves too, but a gap is never quiet time or trial time. It applies to past days as well, so lowering it can take a verdict back. A freeze or a failing save is measured from check to check, and a crash from the last saved check, which can be 12 checks earlier. So keep `check_every` well below `allowed_gap`.
 
 **A caller who only ever comes during an allowed gap will be written off.** If a job calls at 03:00 on Sundays, and that's when the retirer restarts, its visits count as missed.
 

@@ -1,4 +1,4 @@
-// Finds weekly and monthly habits in the days on which a caller called, and counts missed visits.
+// Finds habits in the days on which a caller called, and counts missed visits.
 //
 // A habit can only delay a verdict, so where the evidence is unclear this errs toward finding one.
 import time
@@ -6,8 +6,19 @@ import ./watch { Day, WatchedDays }
 
 pub type Weekday = Int where 1 <= it <= 7  // 1 is Monday.
 
-// A monthly visit is due on the month's last day, if the month is too short for its own.
-pub type Habit = weekly(Weekday) | monthly(time.Day)
+pub const weekday_names: [Str; 7] = ["Mon", "Tue", "Wed", "Thu", "Fri", "Sat", "Sun"]
+
+pub fn month_name(month: time.Month) -> Text { time.month_names[month - 1][..3] }
+
+pub table Cycle | months: Int | word: Str {
+  quarterly     | 3           | "quarterly"
+  half_yearly   | 6           | "half-yearly"
+  yearly        | 12          | "yearly"
+}
+
+// A visit is due on the month's last day, if the month is too short for its own. A longer habit has
+// its earliest month in the year.
+pub type Habit = weekly(Weekday) | monthly(time.Day) | longer(Cycle, time.Month, time.Day)
 
 // How many days early or late a visit may be. That allows for a job that runs near midnight, or on
 // the last working day or the first Monday of the month.
@@ -15,6 +26,7 @@ pub fn Habit.slack(self) -> Int {
   match self {
     :weekly(_) => 1
     :monthly(_) => 3
+    :longer(_, _, _) => 7
   }
 }
 
@@ -22,7 +34,7 @@ pub fn Habit.slack(self) -> Int {
 fn Habit.shortest_streak(self) -> Int {
   match self {
     :weekly(_) => 3
-    :monthly(_) => 2
+    :monthly(_) | :longer(_, _, _) => 2
   }
 }
 
@@ -31,7 +43,21 @@ pub fn Habit.is_due(self, day: Day) -> Bool {
   match self {
     :weekly(weekday) => date.weekday() == weekday
     :monthly(day_of_month) => date.with_day(day_of_month) == date
+    :longer(cycle, month, day_of_month) =>
+      date.with_day(day_of_month) == date and (date.month - month) % cycle.months == 0
   }
+}
+
+// The day of the visit that's `count` after the one on `due`, if the calendar goes that far.
+fn Habit.due_after(self, due: Day, count: Int) -> Day? {
+  (months, day_of_month) = match self {
+    :weekly(_) => return Day.of(try due.checked_add(try count.checked_mul(7)))
+    :monthly(date) => (1, date)
+    :longer(cycle, _, date) => (cycle.months, date)
+  }
+
+  later = try time.Date.from_day_number(due).plus_months(try count.checked_mul(months))
+  later.with_day(day_of_month).day_number()
 }
 
 // Whether a visit was due on `day`, and the retirer would have seen it, even early or late.
@@ -42,7 +68,7 @@ fn Habit.was_watched_for(self, day: Day, watched: WatchedDays) -> Bool {
 // The visits that have been missed since the caller last called.
 pub fn Habit.missed_since(self, last_call: Day, watched: WatchedDays) -> Int {
   // A visit isn't missed if the caller came, or could have come unseen, on any day near it.
-  spec near = if self is :weekly(_) { 1 } else { 3 }
+  spec near = if self is :weekly(_) { 1 } else if self is :monthly(_) { 3 } else { 7 }
   claim result == watched.days.count(due => {
     @is_due(due) and due - near > last_call and watched.covers(due - near, due + near)
   })
@@ -70,8 +96,39 @@ pub fn learn(visits: Set<Day>, watched: WatchedDays) -> List<Habit> {
   days = visits.keys().sorted()
   outside_routine = days.filter(day => not is_weekly_routine(day, visits))
   evidence = Evidence { visits, watched }
-  evidence.best_fits(weekly, days) + evidence.best_fits(monthly, outside_routine)
+  var unexplained = copy outside_routine
+  var found = evidence.best_fits(weekly, days, edit unexplained)
+  found += evidence.best_fits(monthly, outside_routine, edit unexplained)
+  for cycle in Cycle.all {
+    if unexplained.size < 2 { break }
+    left = Set.of(unexplained)
+    found += Evidence { visits: left, watched }.best_fits(
+      cycle.habits_near(unexplained),
+      left.keys(),
+      edit unexplained,
+    )
+  }
+
+  found
 }
+
+// The habits that one of `days` could be a visit of, in calendar order. There are too many to try
+// them all.
+fn Cycle.habits_near(self, days: [Day]) -> List<Habit> {
+  var dates = Set<(time.Month, time.Day)>()
+  for visit in days {
+    for day in visit - 7..=visit + 7 {
+      date = time.Date.from_day_number(Day.of(day) else continue)
+      latest = if date.with_day(31) == date { 31 } else { date.day }
+      for day_of_month in date.day..=latest { dates.add((@first_month(date.month), day_of_month)) }
+    }
+  }
+
+  dates.keys().sorted().map(((month, day_of_month)) => :longer(self, month, day_of_month))
+}
+
+// The earliest month in the year that's a whole number of cycles from `month`.
+pub fn Cycle.first_month(self, month: time.Month) -> time.Month { (month - 1) % @months + 1 }
 
 // Whether `day` is one of three visits in three successive weeks.
 fn is_weekly_routine(day: Day, visits: Set<Day>) -> Bool {
@@ -96,8 +153,14 @@ data Kept { due: Day, visit: Day }
 fn Kept.distance(self) -> Int { (@visit - @due).abs() }
 
 // Picks the habit that explains the most of `days`, and the most exactly, and then does the same
-// with the days that are left. The result is in the candidates' order.
-fn Evidence.best_fits(self, candidates: [Habit], take days: List<Day>) -> List<Habit> {
+// with the days that are left. The result is in the candidates' order. The visits that are then no
+// evidence of a longer habit are taken out of `unexplained`.
+fn Evidence.best_fits(
+  self,
+  candidates: [Habit],
+  take days: List<Day>,
+  edit unexplained: List<Day>,
+) -> List<Habit> {
   var found = List<Habit>()
   while not days.is_empty() {
     fits =
@@ -106,9 +169,20 @@ fn Evidence.best_fits(self, candidates: [Habit], take days: List<Day>) -> List<H
     if kept.is_empty() { break }
     found.push(best)
     days.retain(day => not kept.any(one => one.visit == day))
+    unexplained.retain(
+      day => not kept.any(one => one.visit == day and @has_neighbor(best, one.due))
+    )
   }
 
   candidates.filter(habit => found.has(habit))
+}
+
+// Whether the caller also came for the visit before or after. If not, only outages join this one to
+// its streak, and they mustn't hide a longer habit.
+fn Evidence.has_neighbor(self, habit: Habit, due: Day) -> Bool {
+  [-1, 1].any(step => {
+    habit.due_after(due, step) is some(other) and has_visit_near(@visits, other, habit.slack())
+  })
 }
 
 // The visits that kept the habit, in streaks that are long enough to count. Only a visit that was

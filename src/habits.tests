@@ -144,14 +144,21 @@ test "visits are due when a plain calendar says so, in leap years too" {
   var today = day("2027-01-01"), weekday = 5
   for year in 2027..=2028 {
     february = if year == 2028 { 29 } else { 28 }
-    for length in [31, february, 31, 30, 31, 30, 31, 31, 30, 31, 30, 31] {
+    for index, length in [31, february, 31, 30, 31, 30, 31, 31, 30, 31, 30, 31] {
+      month = index + 1
       for date in 1..=length {
         for wanted in 1..=7 {
           expect Habit.weekly(wanted).is_due(today) == (weekday == wanted)
         }
 
         for wanted in 1..=31 {
-          expect Habit.monthly(wanted).is_due(today) == (date == min(wanted, length))
+          is_the_date = date == min(wanted, length)
+          expect Habit.monthly(wanted).is_due(today) == is_the_date
+          expect Habit.longer(:quarterly, 2, wanted).is_due(today)
+            == (is_the_date and month is 2 | 5 | 8 | 11)
+          expect Habit.longer(:half_yearly, 6, wanted).is_due(today)
+            == (is_the_date and month is 6 | 12)
+          expect Habit.longer(:yearly, 2, wanted).is_due(today) == (is_the_date and month == 2)
         }
 
         today += 1
@@ -181,4 +188,90 @@ test "any two visits within three days of one date are a monthly habit" {
 
 fn on_date(month: Str, date: time.Day) -> Day {
   time.Date.from_day_number(day("2027-{month}-01")).with_day(date).day_number()
+}
+
+// What's learned from visits in any years up to 2030.
+fn habits_over_years(dates: Str, breaks: [Int] = []) -> List<Habit> {
+  learn(Set.of(dates.words().map(day)), watched_days(day("2026-12-01"), day("2031-01-01"), breaks))
+}
+
+test "two visits 3, 6 or 12 months apart are a habit, which goes by its earliest month" {
+  expect habits_over_years("2027-07-05 2027-10-05") == [:longer(:quarterly, 1, 5)]
+  expect habits_over_years("2027-08-01 2028-02-01") == [:longer(:half_yearly, 2, 1)]
+  expect habits_over_years("2027-12-20 2028-12-20") == [:longer(:yearly, 12, 20)]
+  expect habits_over_years("2027-09-30 2027-12-31") == [:longer(:quarterly, 3, 31)]
+  expect habits_over_years("2028-02-29 2029-02-28") == [:longer(:yearly, 2, 29)]
+}
+
+test "two visits are a longer habit if they're within seven days of one date, and no further" {
+  watched = watched_days(day("2026-12-01"), day("2029-02-01"))
+  (cycle, month) = (each(Cycle.all), each(1, 2, 11))
+  for date in [1, 15, 28, 29, 30, 31] {
+    first = time.Date { year: 2027, month, day: 1 }
+    second = first.plus_months(cycle.months) else panic("too far off")
+    (one, other) = (first.with_day(date).day_number(), second.with_day(date).day_number())
+    for (early, late) in [(-7, -7), (-7, 7), (7, -7), (7, 7)] {
+      expect learn(Set.of([Day(one + early), Day(other + late)]), watched) is [:longer(found, _, _)]
+        and found == cycle
+    }
+
+    if date == 15 {
+      expect learn(Set.of([Day(one - 7), Day(other + 8)]), watched) == []
+      expect learn(Set.of([Day(one + 8), Day(other - 7)]), watched) == []
+    }
+  }
+}
+
+test "visits aren't in a row if one between them was seen to be missed" {
+  expect habits_over_years(each("2027-01-05 2027-10-05", "2027-01-05 2029-01-05")) == []
+  expect habits_over_years("2027-01-05 2029-01-05", [day("2028-01-12")]) == [:longer(:yearly, 1, 5)]
+}
+
+test "visits that a shorter habit explains are no evidence of a longer one" {
+  (months, habit) = each(
+    (1, Habit.monthly(5)),
+    (3, Habit.longer(:quarterly, 1, 5)),
+    (6, Habit.longer(:half_yearly, 1, 5)),
+  )
+  dates = List.filled_by(36 / months, index => {
+    "{2027 + index * months / 12}-{(index * months % 12 + 1).zero_pad(2)}-05"
+  })
+
+  expect habits_over_years(dates.join(" ")) == [habit]
+  expect habits_over_years(dates.filter(date => date != "2028-01-05").join(" "), [
+    day("2028-01-05"),
+  ]) == [habit]
+}
+
+test "visits in a weekly run are no evidence of a longer habit" {
+  expect habits_over_years("2027-01-04 2027-01-11 2027-01-18 2028-01-03 2028-01-10 2028-01-17")
+    == [:weekly(1)]
+}
+
+// September 20 is near enough to September 13 for a half-yearly habit, but it's explained.
+test "a caller may have habits of several lengths" {
+  quarters = "2027-01-05 2027-04-05 2027-07-05 2027-10-05 2028-01-05 2028-04-05"
+  expect habits_over_years("{quarters} 2027-08-20 2027-09-20 2027-03-13 2028-03-13")
+    == [:monthly(20), :longer(:quarterly, 1, 5), :longer(:yearly, 3, 13)]
+}
+
+test "restarts every Sunday don't make a rare caller look merely monthly" {
+  sundays = on_offsets(1400, n => n % 7 == 6).map(sunday => Int(sunday))
+  (cycle, second) = each(
+    (Cycle.quarterly, "2027-04-20"),
+    (Cycle.half_yearly, "2027-07-20"),
+    (Cycle.yearly, "2028-01-20"),
+  )
+  expect habits_over_years("2027-01-20 {second}", sundays).last() == :longer(cycle, 1, 20)
+}
+
+test "missing a visit of a longer habit takes all 15 of its days" {
+  habit = Habit.longer(each(Cycle.all), 1, 20)
+  (last_call, due) = (day("2027-12-01"), day("2028-01-20"))
+  expect habit.missed_since(last_call, watched_days(due - 7, due + 7)) == 1
+  expect habit.missed_since(last_call, watched_days(due - 7, due + 6)) == 0
+  expect habit.missed_since(last_call, watched_days(due - 6, due + 7)) == 0
+  expect habit.missed_since(last_call, watched_days(due - 7, due + 7, [due + each(-7..=7)])) == 0
+  expect habit.missed_since(due - 8, watched_days(due - 7, due + 7)) == 1
+  expect habit.missed_since(due - 7, watched_days(due - 7, due + 7)) == 0
 }

@@ -1,4 +1,5 @@
 import codec
+import time
 import ./dates { day, noon }
 
 fn address(text: Str) -> Addr { addr.parse(text) else panic("not an address") }
@@ -279,6 +280,29 @@ test "an earlier build's history opens, and only the days that it counted count"
   expect story.missed_visits() == 2
   for _ in 0..7 { story.watch_with_gap(1m) }
   expect story.missed_visits() == 3
+}
+
+type Lateness = Int where -7 <= it <= 7
+type Latenesses = List<Lateness> where it.size <= 3
+
+test "a rare job keeps its service from its second visit on, with or without weekly restarts" (
+  latenesses: Latenesses,
+  cycle: habits.Cycle,
+  has_restarts: Bool,
+) {
+  set_time_limit(120s)
+  var story = Story.new()
+  story.policy.allowed_gap = 10m
+  for index, lateness in [0, 0] + latenesses.map(days => Int(days)) {
+    due = time.Date { year: 2027, month: 1, day: 20 }.plus_months(index * cycle.months)
+      else panic("too far off")
+    while story.today < due.day_number() + lateness {
+      if has_restarts and story.today % 7 == 0 { story.watch_with_gap(5m) } else { story.watch(1) }
+      if index >= 2 { expect not story.is_unused() }
+    }
+
+    story.call(user())
+  }
 }
 
 type Days = Int where 1 <= it <= 12

@@ -3,7 +3,7 @@ import addr { Addr }
 import time
 import unicode
 import ./caller { Caller }
-import ./habits { Habit }
+import ./habits { Cycle, Habit, month_name, weekday_names }
 import ./history { History }
 import ./policy { Policy }
 import ./watch { Day, WatchedDays, day_of }
@@ -134,15 +134,16 @@ fn Subject.row(self, address: Addr, user: Caller, today: Day, counted: WatchedDa
   ]
 }
 
-const weekday_names: [Str; 7] = ["Mon", "Tue", "Wed", "Thu", "Fri", "Sat", "Sun"]
-
 fn habits_text(all: [Habit]) -> Text {
   var weekdays = List<Text>(), dates = List<Text>(), parts = List<Text>()
+  var longer = List<(Cycle, Text)>()
   for habit in all {
     match habit {
       :weekly(weekday) => weekdays.push(weekday_names[weekday - 1])
       :monthly(31) => dates.push("last day")
       :monthly(date) => dates.push("day {date}")
+      :longer(cycle, month, 31) => longer.push((cycle, "end of {month_name(month)}"))
+      :longer(cycle, month, date) => longer.push((cycle, "{month_name(month)} {date}"))
     }
   }
 
@@ -153,6 +154,11 @@ fn habits_text(all: [Habit]) -> Text {
   }
 
   if not dates.is_empty() { parts.push("monthly ({dates.join(", ")})") }
+  for cycle in Cycle.all {
+    own = longer.filter(((of, _)) => of == cycle).map(((_, date)) => date)
+    if not own.is_empty() { parts.push("{cycle.word} ({own.join(", ")})") }
+  }
+
   if parts.is_empty() { "none found" } else { parts.join(", ") }
 }
 
@@ -183,3 +189,9 @@ expect habits_text([:weekly(1), :weekly(7), :monthly(2), :monthly(31)])
   == "weekly (Mon, Sun), monthly (day 2, last day)"
 
 expect habits_text(List.filled_by(7, index => :weekly(index + 1))) == "daily"
+
+expect habits_text([
+  :longer(:quarterly, 1, 5),
+  :longer(:quarterly, 3, 31),
+  :longer(:yearly, 12, 30),
+]) == "quarterly (Jan 5, end of Mar), yearly (Dec 30)"
