@@ -62,7 +62,7 @@ A visit is only missed if all the days on which it might have come count: 3 for 
 
 `":8443"` is every IPv4 address. If the service has IPv6 callers too, listen at `"[::]:8443"`.
 
-`stop` and `start` are run by `sh -c`. They have to return, and be safe to repeat. A service stays as it is when the retirer exits or it's taken out of the config, so **start a stopped service yourself if you give up on retiring it.** Restart the retirer to take up a changed config. It reads the histories of builds from before `allowed_gap`, but those can't read its own, so copy the data folder if you may go back to one.
+`stop` and `start` are run by `sh -c`. They have to return, and be safe to repeat. A service stays as it is when the retirer exits or it's taken out of the config, so **start a stopped service yourself if you give up on retiring it.** Restart the retirer to take up a changed config. It reads the histories of earlier builds, and finds the longer habits in the visits that they remember, which can take a verdict back. Those builds can't read its own, so copy the data folder if you may go back to one.
 
 To rename a service, stop the retirer, and rename its `NAME.history` in the data folder too. If you forget, `run` refuses to start, and names the file. It does so when a service has no history, and one of its listen addresses is in the history of a name that's no longer in the config. If the service isn't the same one, start it and remove that file. If you swap or reuse names, `run` starts, and only warns in its log. It can't tell if you change a service's name and all of its listen addresses at once.
 
@@ -92,7 +92,7 @@ Each proof is about one call of a function, or about every method of a service's
 **Users and health checkers**
 - Every connection that's answered is noted before the service is contacted, and stays on the list of open ones until it's reported to have ended.
 - A user's call, open connection or hanging up sets the quiet time and the trials back to nothing, and marks a stopped service to be started. A health checker's changes none of those, even if the service refuses it.
-- The history never drops a caller. Only a caller's own connections change what's known of its calls, and its latest 128 days with a call are kept. Its habits are only ever replaced by those found in these days. Finding them is only tested.
+- The history never drops a caller. Only a caller's own connections change what's known of its calls, and its latest 128 days with a call are kept. Its habits are only ever replaced by those found in these days, or joined by the longer ones that an earlier build didn't look for. Finding them is only tested.
 
 **Trials**
 - A check marks a running service to be stopped exactly when no user is connected, its quiet period is over, and it has run quietly for `between_trials`.

@@ -57,6 +57,19 @@ pub fn Caller.see(edit self, now: Moment, watched: WatchedDays) -> Bool {
   true
 }
 
+// Nothing is lost, and the only habits that are gained are the longer ones in its visits.
+pub spec fn Caller.has_caught_up(self, before: Caller, watched: WatchedDays) -> Bool {
+  identical(self, Caller { ..before, habits: @habits })
+    and @habits == before.habits + habits.learn_longer(@visits, watched)
+}
+
+// The other habits stay as they are, since the days that they were learned with may be forgotten.
+pub fn Caller.add_longer_habits(edit self, watched: WatchedDays) {
+  claim @has_caught_up(old self, watched)
+
+  @habits += habits.learn_longer(@visits, watched)
+}
+
 // The visits that a regular caller has missed, by the habit that has missed the fewest. It's none
 // for a caller that has no habit.
 pub fn Caller.missed_visits(self, watched: WatchedDays) -> Int? {

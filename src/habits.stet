@@ -112,6 +112,10 @@ pub fn learn(visits: Set<Day>, watched: WatchedDays) -> List<Habit> {
   found
 }
 
+pub fn learn_longer(visits: Set<Day>, watched: WatchedDays) -> List<Habit> {
+  learn(visits, watched).filter(habit => habit is :longer(_, _, _))
+}
+
 // The habits that one of `days` could be a visit of, in calendar order. There are too many to try
 // them all.
 fn Cycle.habits_near(self, days: [Day]) -> List<Habit> {

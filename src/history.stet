@@ -19,14 +19,17 @@ pub type History {
   pub readonly last_check: Moment? = none,
   pub readonly ports: Set<Text> = Set(),  // where the retirer has been listening
   pub readonly coverage: Coverage = Coverage.new(),
+  has_longer_habits: Bool = false,  // Earlier builds didn't look for them.
 }
   claim every method { can_follow(old @progress.phase, @progress.phase) }
 
-  // The verdict rests on the callers, so none is ever forgotten, and only a call changes one.
+  // The verdict rests on the callers, so none is ever forgotten, and only a call changes its calls.
   claim every method {
     every address, _ in old @callers { @callers.has(address) }
   }
-  claim every method except [see, add_call, pass_time, apply] { identical(@callers, old @callers) }
+  claim every method except [see, add_call, pass_time, apply, catch_up] {
+    identical(@callers, old @callers)
+  }
 
   // Only a check earns anything, asks for a stop or retires the service.
   claim every method except [pass_time] { @last_check == old @last_check }
@@ -59,7 +62,21 @@ pub type History {
 pub History is Bytes { is_saved = true }
 
 pub fn History.new() -> History {
-  History { watched: WatchedDays.new(), progress: Progress.new() }
+  History { watched: WatchedDays.new(), progress: Progress.new(), has_longer_habits: true }
+}
+
+// Finds the habits that an earlier build didn't look for.
+pub fn History.catch_up(edit self) {
+  claim @has_longer_habits and @progress == old @progress
+  claim if old @has_longer_habits {
+    identical(@callers, old @callers)
+  } else {
+    every address, was in old @callers { @callers[address].has_caught_up(was, @watched) }
+  }
+
+  if @has_longer_habits { return }
+  for _, edit known in @callers { known.add_longer_habits(@watched) }
+  @has_longer_habits = true
 }
 
 // Those who weren't `seen` are as they were, and those who were have lost nothing.

@@ -276,10 +276,24 @@ test "an earlier build's history opens, and only the days that it counted count"
   story.today = day("2027-02-15")
   story.policy.allowed_gap = 1h
   story.look_away(0)
+  story.history.catch_up()
   story.watch(2)
-  expect story.missed_visits() == 2
+  expect story.history.callers[user()].habits == [:weekly(1)] and story.missed_visits() == 2
   for _ in 0..7 { story.watch_with_gap(1m) }
   expect story.missed_visits() == 3
+}
+
+test "a history that this build has kept gains nothing from catching up" {
+  var story = Story.new()
+  for days in [0, 273] {
+    story.watch(days)
+    story.call(user())
+  }
+
+  // Once the watched days are forgotten, the two visits would be in a row.
+  story.history.listen_at(Set.of([":80"]))
+  story.history.catch_up()
+  expect story.history.callers[user()].habits == []
 }
 
 type Lateness = Int where -7 <= it <= 7

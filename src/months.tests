@@ -1,7 +1,8 @@
 // Scenes that last for months, to try habits from the call to the report.
+import codec
 import tasks
 import server/scenarios { send_sigterm, start, wait, write_file }
-import ./stage { FakePayroll, Payroll, brisk, call, play, report }
+import ./stage { FakePayroll, Payroll, brisk, call, play, report, saved }
 
 with scenarios, Payroll = FakePayroll.new()
 
@@ -81,4 +82,37 @@ test "Sunday restarts only hold up a monthly caller's service if they're longer 
     wait(5s)
     expect Payroll.is_up()
   })
+}
+
+// From before longer habits. 10.0.0.7 called on October 5 and January 5, no habit was found, and
+// the service was declared unused on January 15.
+const earlier_history =
+  "86ea414344c84b46784e859c9e83dc6ffa9bddb3601e0010e7821a6506783619fb50001913511c00b0eb0e0a1914"
+    + "511c0060d71d141915511c0060d71d141916511c0060d71d141917511c0060d71d141918511c0060d71d14191951"
+    + "1c0060d71d14191a511c0060d71d14191b511c0060d71d14191c511c0060d71d14191d511c0060d71d14191e511c"
+    + "0060d71d14191f511c0060d71d141920511c0060d71d141921511c00b0eb0e0a1957511c00b0eb0e0a1958511c00"
+    + "60d71d141959511c0060d71d14195a511c0060d71d14195b511c0060d71d14195c511c0060d71d14195d511c0060"
+    + "d71d14195e511c0060d71d14195f511c0060d71d141960511c0060d71d141961511c00b0eb0e0a811b2476191451"
+    + "191551191651191751191851191951191a51191b51191c51191d51191e51191f51192051195851195951195a5119"
+    + "5b51195c51195d51195e51195f511960511e0010e7821a650661453a38303930875144bb58678c22d878e88ced75"
+    + "f50100001c00400cb378c01df1021c00c0ae3b28626304001b0700000a86ee002e2f1a3cd79f85b50cb86219fb50"
+    + "1957510002601e00d0169f165d061e00507d58516406"
+
+test "an earlier build's history gains a quarterly habit, which undoes its verdict" {
+  play(
+    daily_config().replace(`"8d"`, `"2d"`).replace(`"first_trial": "2d"`, `"first_trial": "1d"`),
+    () => {
+      send_sigterm()
+      Payroll.set_up(false)
+      write_file("data/payroll.history", codec.from_hex(earlier_history) else panic("not hex"))
+      expect saved().progress.phase is :retired
+      expect report().starts_with("Ready for removal: none\n\npayroll: being started\n")
+      for _ in 0..2 {
+        expect report().contains("  quarterly (Jan 5)  0 of 3\n")
+        start([])
+        wait(5s)
+        expect Payroll.is_up() and saved().progress.trials_passed == 2
+      }
+    },
+  )
 }

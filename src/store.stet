@@ -12,6 +12,7 @@ fn file_of(folder: Path, name: Str) -> Path { "{folder}/{name}.history" }
 // Returns the history as it stands under today's config.
 pub fn load(folder: Path, service: Service) -> History {
   var loaded = read(file_of(folder, service.name))
+  loaded.catch_up()
   loaded.apply(service.policy)
   loaded.listen_at(Set.of(service.routes.map(route => route.address())))
   loaded
