@@ -5,7 +5,8 @@ import net
 import settings
 import system
 import time
-import ./policy { Count, Gap, Length, Policy }
+import ./habits { Habit }
+import ./policy { Count, Declaration, Gap, Length, Policy }
 
 // A service's name is also part of a file's name.
 pub type Name = Text where is_name(it), "must be 1 to 100 lower-case letters, digits, - and _"
@@ -114,6 +115,43 @@ fn PolicyEntry.over(self, base: Policy) -> Policy {
   }
 }
 
+type Due { habit: Habit }
+
+Due is Shown {
+  fn text(self) -> Text { @habit.text() }
+}
+
+Due is FromText {
+  misfit =
+    "must be like weekly Mon, monthly 15, quarterly Apr 5, half-yearly Jan 5 or yearly Jan 20"
+
+  fn read(text: Str) -> Due? { Due { habit: try Habit.parse(text) } }
+}
+
+data CallerEntry { name: Name, address: addr.Addr, due: List<Due> = [], missed_visits: Count? }
+
+fn with_callers(take policy: Policy, entries: [CallerEntry]) -> Policy {
+  for entry in entries {
+    name = entry.name
+    address = entry.address.unmapped()  // An IPv4 caller is seen as one, even on an IPv6 port.
+    if policy.declared.has(address) {
+      fail settings.invalid("callers", "{name} has an address that's already declared")
+    }
+
+    if policy.is_health_checker(address) {
+      fail settings.invalid("callers", "{name} has the address of a health checker")
+    }
+
+    policy.declared[address] = Declaration {
+      name,
+      habits: habits.in_order(entry.due.map(due => due.habit)),
+      missed_visits: entry.missed_visits,
+    }
+  }
+
+  policy
+}
+
 data RouteEntry { listen: system.Setting, backend: system.Setting }
 
 data ServiceEntry {
@@ -122,6 +160,7 @@ data ServiceEntry {
   stop: system.Setting,
   start: system.Setting,
   policy: PolicyEntry?,
+  callers: List<CallerEntry> = [],
 }
 
 data ConfigFile is Json {
@@ -145,7 +184,7 @@ pub fn read(path: Path) -> List<Service> {
     routes: entry.ports.map(read_route),
     stop: entry.stop,
     start: entry.start,
-    policy: entry.policy?.over(common) else common,
+    policy: with_callers(entry.policy?.over(common) else common, entry.callers),
     check_every: file.check_every.length,
     command_timeout: file.command_timeout.length,
   })

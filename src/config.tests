@@ -132,3 +132,49 @@ test "two listen addresses overlap exactly when a call could have gone to either
     expect overlaps("[::]:9", "{one}:9") and not overlaps("[::]:99", "{one}:9")
   }
 }
+
+fn declared(callers: Str) -> Map<addr.Addr, Declaration> {
+  policy_of("", `"callers": [` + callers + "],").declared
+}
+
+fn habits_due(list: Str) -> List<Habit> {
+  declared(`{ "name": "a", "address": "::1", "due": [` + list + "] }").values()[0].habits
+}
+
+test "declared callers are kept in order, each by the address that its calls come from" {
+  all = declared(
+    `{ "name": "tax", "address": "::ffff:10.2.0.14", "due": ["yearly Jan 20"], "missed_visits": 1 },`
+      + `{ "name": "help-desk", "address": "10.1.0.2" }`
+  )
+  expect all.keys().map(address => "{address}") == ["10.2.0.14", "10.1.0.2"]
+  expect all.values() == [
+    Declaration { name: "tax", habits: [:longer(:yearly, 1, 20)], missed_visits: 1 },
+    Declaration { name: "help-desk" },
+  ]
+}
+
+test "a caller can be due on any weekday, month and day" {
+  for index, name in "Mon Tue Wed Thu Fri Sat Sun".words().list() {
+    expect Habit.parse("weekly {name}") == :weekly(index + 1)
+  }
+
+  for date in 1..=31 {
+    expect Habit.parse("monthly {date}") == :monthly(date)
+    for index, name in "Jan Feb Mar Apr May Jun Jul Aug Sep Oct Nov Dec".words().list() {
+      expect Habit.parse("quarterly {name} {date}") == :longer(:quarterly, index % 3 + 1, date)
+      expect Habit.parse("half-yearly {name} {date}") == :longer(:half_yearly, index % 6 + 1, date)
+      expect Habit.parse("yearly {name} {date}") == :longer(:yearly, index + 1, date)
+    }
+  }
+}
+
+test "declared habits are put in order, without repeats" {
+  expect habits_due(
+    `"yearly Apr 6", "quarterly Dec 31", "quarterly Apr 5", "quarterly Oct 5", "monthly 31",`
+      + ` "half-yearly Aug 1", "yearly Jan 20", "weekly Fri", "monthly 4", "weekly Mon"`
+  )
+      .map(habit => habit.text())
+      .join(", ")
+    == "weekly Mon, weekly Fri, monthly 4, monthly 31, quarterly Jan 5, quarterly Mar 31,"
+      + " half-yearly Feb 1, yearly Jan 20, yearly Apr 6"
+}

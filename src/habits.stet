@@ -20,6 +20,39 @@ pub table Cycle | months: Int | word: Str {
 // its earliest month in the year.
 pub type Habit = weekly(Weekday) | monthly(time.Day) | longer(Cycle, time.Month, time.Day)
 
+// Reads a habit as a config gives it, such as "weekly Mon", "monthly 15" or "yearly Jan 20".
+pub fn Habit.parse(text: Str) -> Habit? {
+  match text.words().list() {
+    ["weekly", name] => :weekly(try weekday_names.find(name) + 1)
+    ["monthly", date] => :monthly(try parse_day(date))
+    [kind, name, date] => {
+      cycle = try Cycle.all.first_where(one => one.word == kind)
+      month = try time.month_names.find_where(full => full[..3] == name) + 1
+      :longer(cycle, cycle.first_month(month), try parse_day(date))
+    }
+    else => none
+  }
+}
+
+fn parse_day(text: Str) -> time.Day? { time.Day.of(try text.parse_digits(10)) }
+
+pub fn Habit.text(self) -> Text {
+  match self {
+    :weekly(weekday) => "weekly {weekday_names[weekday - 1]}"
+    :monthly(date) => "monthly {date}"
+    :longer(cycle, month, date) => "{cycle.word} {month_name(month)} {date}"
+  }
+}
+
+// Shorter kinds come first, and then the dates are in calendar order, without repeats.
+pub fn in_order(all: [Habit]) -> List<Habit> {
+  Set.of(all).keys().sorted_by(habit => match habit {
+    :weekly(weekday) => (0, 0, Int(weekday))
+    :monthly(date) => (1, 0, Int(date))
+    :longer(cycle, month, date) => (cycle.months, Int(month), Int(date))
+  })
+}
+
 // How many days early or late a visit may be. That allows for a job that runs near midnight, or on
 // the last working day or the first Monday of the month.
 pub fn Habit.slack(self) -> Int {
@@ -132,7 +165,7 @@ fn Cycle.habits_near(self, days: [Day]) -> List<Habit> {
 }
 
 // The earliest month in the year that's a whole number of cycles from `month`.
-pub fn Cycle.first_month(self, month: time.Month) -> time.Month { (month - 1) % @months + 1 }
+fn Cycle.first_month(self, month: time.Month) -> time.Month { (month - 1) % @months + 1 }
 
 // Whether `day` is one of three visits in three successive weeks.
 fn is_weekly_routine(day: Day, visits: Set<Day>) -> Bool {

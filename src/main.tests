@@ -77,6 +77,54 @@ test "allowing 0s for a gap doesn't allow it for the quiet period" {
   expect refusal(`"1m"`, `"0s", "allowed_gap": "10m"`).contains("quiet_period")
 }
 
+fn refusal_of_callers(callers: Str) -> Text {
+  refusal(`"stop"`, `"callers": [` + callers + `], "stop"`)
+}
+
+const tax =
+  `{ "name": "tax", "address": "10.2.0.14", "due": ["yearly Jan 20"], "missed_visits": 1 }`
+
+test "a declared caller's bad value is refused by its key" {
+  (from, to, key) = each(
+    (`"tax"`, each(`"Tax"`, `""`, "7"), "name"),
+    (`"name": "tax",`, "", "name"),
+    ("10.2.0.14", each("10.2.0.0/24", "10.2.0.14:80", "tax.example", ""), "address"),
+    (`"address": "10.2.0.14",`, "", "address"),
+    ("Jan 20", each("Jan 32", "Jan 0", "Jan -1", "Jan", "20", "January 20", "Jan 20 2028"), "due"),
+    (
+      "yearly Jan 20",
+      each("", "daily", "weekly 1", "monthly 32", "monthly Jan 5", "yearly"),
+      "due",
+    ),
+    (`["yearly Jan 20"]`, `"yearly Jan 20"`, "due"),
+    (": 1 }", each(": 0 }", ": -1 }", ": 1.5 }", `: "1" }`), "missed_visits"),
+  )
+  expect refusal_of_callers(tax.replace(from, to)).contains(key)
+}
+
+test "an address that's declared twice, however it's spelled, is refused by the later name" {
+  (one, other) = each(
+    ("10.2.0.14", "10.2.0.14"),
+    ("fd00::1", "fd00:0:0:0:0:0:0:1"),
+    ("10.2.0.14", "::ffff:10.2.0.14"),
+    ("::FFFF:a02:e", "10.2.0.14"),
+  )
+  message = refusal_of_callers(
+    tax.replace("tax", "ledger").replace("10.2.0.14", one)
+      + ", "
+      + tax.replace("tax", "audit").replace("10.2.0.14", other)
+  )
+  expect message.contains("audit") and not message.contains("ledger")
+}
+
+test "a declared caller that's among the service's health checkers is refused by name" {
+  year_end = tax.replace("tax", "year-end")
+  expect refusal_of_callers(year_end.replace("10.2.0.14", each("10.0.0.3", "::ffff:10.0.0.3")))
+    .contains("year-end")
+  own = `"policy": { "health_checkers": ["10.2.0.0/24"] }, "callers": [` + year_end + `], "stop"`
+  expect refusal(`"stop"`, own).contains("year-end")
+}
+
 test "two services can't share a name, a port or a backend" {
   (name, port, backend, reason) = each(
     ("payroll", 8091, 9001, "two are named payroll"),

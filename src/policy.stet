@@ -1,9 +1,13 @@
 // What the operator asks of one service before it's retired.
 import addr
+import ./habits { Habit }
 
 pub type Length = Duration where it > 0s
 pub type Gap = Duration where 0s <= it <= 1h
 pub type Count = Int where it >= 1
+
+// What the operator says of one caller. It's never saved, so it applies to past days too.
+pub data Declaration { name: Text, habits: List<Habit> = [], missed_visits: Count? = none }
 
 pub data Policy {
   health_checkers: List<addr.Net> = [],
@@ -13,6 +17,7 @@ pub data Policy {
   trials: Count = 3,
   missed_visits: Count = 3,
   allowed_gap: Gap = 0s,
+  declared: Map<addr.Addr, Declaration> = Map(),  // in the config's order
 }
 
 pub fn Policy.is_health_checker(self, address: addr.Addr) -> Bool {
