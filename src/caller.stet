@@ -69,33 +69,3 @@ pub fn Caller.add_longer_habits(edit self, watched: WatchedDays) {
 
   @habits += habits.learn_longer(@visits, watched)
 }
-
-// The visits that a regular caller has missed, by the habit that has missed the fewest. It's none
-// for a caller that has no habit.
-pub fn Caller.missed_visits(self, watched: WatchedDays) -> Int? {
-  last_call = day_of(@last_seen)
-  @habits.map(habit => habit.missed_since(last_call, watched)).min()
-}
-
-// The visits that it may have missed unseen, by the habit that has missed the fewest. If several
-// have, it's the most that any of them has.
-pub fn Caller.unwatched_visits(self, today: Day, watched: WatchedDays) -> Int? {
-  last_call = day_of(@last_seen)
-  fewest = try @missed_visits(watched)
-  @habits
-    .filter(habit => habit.missed_since(last_call, watched) == fewest)
-    .map(habit => habit.unwatched_since(last_call, today, watched))
-    .max()
-}
-
-// Whether this is a regular user that may yet come back.
-pub fn Caller.is_expected(self, watched: WatchedDays, visits_to_miss: Int) -> Bool {
-  claim result
-    == (not @is_health_checker and any habit in @habits {
-      habit.missed_since(day_of(@last_seen), watched) < visits_to_miss
-    })
-
-  last_call = day_of(@last_seen)
-  not @is_health_checker
-    and @habits.any(habit => habit.missed_since(last_call, watched) < visits_to_miss)
-}

@@ -1,5 +1,11 @@
 import time
 import ./dates { day, noon, watched_days }
+import ./expectation { Expectation }
+import ./policy { Count }
+
+fn Caller.expectation(self, visits_to_miss: Count = 3) -> Expectation {
+  Expectation { habits: @habits, last_call: day_of(@last_seen), visits_to_miss }
+}
 
 test "a monthly habit outlasts 126 days with other calls, and no more" {
   first = day("2027-01-15")
@@ -24,10 +30,11 @@ test "a caller with two habits has to miss enough visits of each" {
   }
 
   expect caller.habits == [:weekly(3), :monthly(15)]
+  expectation = caller.expectation()
   almost = watched_days(first, day("2027-06-17"))
-  expect caller.is_expected(almost, 3) and caller.missed_visits(almost) == 2
+  expect expectation.is_expected(almost) and expectation.missed_visits(almost) == 2
   enough = watched_days(first, day("2027-06-18"))
-  expect not caller.is_expected(enough, 3) and caller.missed_visits(enough) == 3
+  expect not expectation.is_expected(enough) and expectation.missed_visits(enough) == 3
 }
 
 test "unwatched visits go by the habit that has missed the fewest, and the most among ties" {
@@ -38,10 +45,10 @@ test "unwatched visits go by the habit that has missed the fewest, and the most 
   today = day("2027-05-21")
 
   // Nine weekly visits were due, and two monthly ones.
-  expect caller.unwatched_visits(today, watched_days(first, last_call)) == 9
-  expect caller.unwatched_visits(today, watched_days(first, day("2027-03-25"))) == 2
-  expect caller.unwatched_visits(today, watched_days(first, day("2027-04-18"))) == 1
-  expect caller.unwatched_visits(today, watched_days(first, today - 1)) == 0
+  expect caller.expectation().unwatched_visits(today, watched_days(first, last_call)) == 9
+  expect caller.expectation().unwatched_visits(today, watched_days(first, day("2027-03-25"))) == 2
+  expect caller.expectation().unwatched_visits(today, watched_days(first, day("2027-04-18"))) == 1
+  expect caller.expectation().unwatched_visits(today, watched_days(first, today - 1)) == 0
 }
 
 type Shift = Int where -3 <= it <= 3
@@ -64,7 +71,7 @@ test "a caller that comes early or late, but keeps coming, is always expected" (
     }
 
     watched = watched_days(first, visit - 1)
-    if index >= 3 { expect caller.is_expected(watched, 2) }
+    if index >= 3 { expect caller.expectation(2).is_expected(watched) }
     _ = caller.see(noon(visit), watched)
   }
 }

@@ -3,6 +3,7 @@ import addr { Addr }
 import bytes { Bytes }
 import ./caller { Caller }
 import ./coverage { Coverage }
+import ./expectation { Expectation }
 import ./habits
 import ./policy { Policy }
 import ./progress { Progress }
@@ -285,21 +286,63 @@ pub fn History.end_watch(edit self, check: Check) {
   @coverage.add(check, @last_check)
 }
 
+// The day of the last check. Before the first, no day counts, so any will do.
+pub fn History.today(self) -> Day { day_of(@last_check else Moment.epoch()) }
+
+// A caller that has never called is taken to have called just before the earliest day that counts.
+fn History.last_call(self, address: Addr, counted: WatchedDays) -> Day {
+  claim if @callers.get(address) is some(known) {
+    result == day_of(known.last_seen)
+  } else {
+    every day in counted.days { result < day }
+  }
+
+  if @callers.get(address) is some(known) { return day_of(known.last_seen) }
+  (counted.days.keys().min() else @today()) - 1
+}
+
+pub fn History.expectation(
+  self,
+  address: Addr,
+  policy: Policy,
+  counted: WatchedDays,
+) -> Expectation {
+  Expectation {
+    habits: (@callers.get(address)?.habits else [])
+      + (policy.declared.get(address)?.habits else []),
+    last_call: @last_call(address, counted),
+    visits_to_miss: policy.visits_to_miss(address),
+  }
+}
+
 fn History.are_regulars_gone(self, policy: Policy) -> Bool {
   counted = @counted_days(policy)
-  @callers.all((_, known) => not known.is_expected(counted, policy.missed_visits))
+  policy.declared.all(
+    (address, _) => not @expectation(address, policy, counted).is_expected(counted)
+  )
+    and @callers.all((address, known) => {
+      known.is_health_checker or not @expectation(address, policy, counted).is_expected(counted)
+    })
 }
 
 // The verdict.
 pub fn History.is_unused(self, policy: Policy) -> Bool {
+  spec counted = @counted_days(policy)
   claim result
     == (@progress.phase is :retired
       and @progress.quiet >= policy.quiet_period
       and @progress.last_trial >= policy.first_trial
       and @progress.trials_passed >= policy.trials
-      and every _, known in @callers {
-        known.is_health_checker or every habit in known.habits {
-          habit.missed_since(day_of(known.last_seen), @counted_days(policy)) >= policy.missed_visits
+      and (every address, known in @callers {
+        known.is_health_checker and not policy.declared.has(address)
+          or every habit in known.habits {
+            habit.missed_since(day_of(known.last_seen), counted) >= policy.visits_to_miss(address)
+          }
+      })
+      and every address, caller in policy.declared {
+        every habit in caller.habits {
+          habit.missed_since(@last_call(address, counted), counted)
+            >= policy.visits_to_miss(address)
         }
       })
 

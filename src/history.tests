@@ -1,6 +1,8 @@
 import codec
 import time
 import ./dates { day, noon }
+import ./habits { Habit }
+import ./policy { Count, Declaration }
 
 fn address(text: Str) -> Addr { addr.parse(text) else panic("not an address") }
 
@@ -64,7 +66,8 @@ fn Story.watch_with_gap(edit self, gap: Duration) {
 }
 
 fn Story.missed_visits(self) -> Int? {
-  @history.callers[user()].missed_visits(@history.counted_days(@policy))
+  counted = @history.counted_days(@policy)
+  @history.expectation(user(), @policy, counted).missed_visits(counted)
 }
 
 fn Story.is_unused(self) -> Bool { @history.is_unused(@policy) }
@@ -127,7 +130,7 @@ test "a weekly caller has to miss three visits" {
   var story = after_weekly_calls(user())
   story.watch(22)
   expect story.history.progress.trials_passed > 2 and not story.is_unused()
-  expect story.history.callers[user()].missed_visits(story.history.watched) == 2
+  expect story.missed_visits() == 2
 
   // The third visit could have come yesterday. The fourth trial is left unfinished.
   expect story.days_until_unused() == 1
@@ -157,7 +160,7 @@ test "a service that's running between trials gets no verdict until it's stopped
 test "visits that were due in an absence aren't missed" {
   var story = after_weekly_calls(user())
   story.look_away(70)
-  expect story.history.callers[user()].missed_visits(story.history.watched) == 0
+  expect story.missed_visits() == 0
   expect story.days_until_unused() >= 23
 }
 
@@ -172,7 +175,7 @@ test "a caller isn't gone because the date was wrong for the moment of its last 
   story.watch(7)
   _ = story.history.add_call(user(), each(noon(story.today - 35), Moment.epoch()), story.policy)
   story.watch(2)
-  expect story.history.callers[user()].missed_visits(story.history.watched) == 0
+  expect story.missed_visits() == 0
 }
 
 test "visits to a port that was out of the config aren't missed" {
@@ -180,7 +183,7 @@ test "visits to a port that was out of the config aren't missed" {
   story.history.listen_at(Set.of([":80"]))
   story.watch(30)
   story.history.listen_at(Set.of([":80", ":443"]))
-  expect story.history.callers[user()].missed_visits(story.history.watched) == 0
+  expect story.missed_visits() == 0
 }
 
 test "a call takes the verdict back" {
@@ -339,5 +342,95 @@ test "a caller that keeps its habit never loses the service, whatever the retire
         if index >= 4 { expect not story.is_unused() }
       }
     }
+  }
+}
+
+fn Story.declare(edit self, due: [Str], missed_visits: Count? = none) {
+  all = due.map(text => Habit.parse(text) else panic("not a habit"))
+  @policy.declared[user()] = Declaration { name: "tax", habits: all, missed_visits }
+  @history.apply(@policy)
+}
+
+fn Story.date_of_verdict(edit self) -> Text {
+  _ = @days_until_unused()
+  "{time.Date.from_day_number(@today)}"
+}
+
+test "a declared caller is waited for, though it has never called" {
+  // The first day that counts is January 5.
+  (due, missed_visits, verdict) = each(
+    ("yearly Jan 20", 1, "2027-01-28"),
+    ("yearly Jan 12", 1, "2027-01-20"),
+    ("yearly Jan 11", 1, "2028-01-19"),
+    ("yearly Jan 20", 3, "2029-01-28"),
+    ("quarterly Dec 31", 2, "2027-07-08"),
+    ("weekly Mon", 3, "2027-01-27"),
+  )
+  var story = Story.new()
+  story.declare([due], missed_visits)
+  expect story.date_of_verdict() == verdict
+}
+
+test "a declared caller that has called is counted from its last call, by each of its habits" {
+  var story = after_weekly_calls(user())  // The last is on January 18.
+  story.declare(["yearly Jan 20"], 1)
+  expect story.date_of_verdict() == "2028-01-28"
+}
+
+test "a caller's own missed visits replace the policy's, for its learned habits too" {
+  (missed_visits, verdict) = each((1, "2027-01-28"), (2, "2027-02-03"), (5, "2027-02-24"))
+  var story = after_weekly_calls(user())
+  story.declare([], missed_visits)
+  expect story.date_of_verdict() == verdict
+}
+
+test "a caller's own missed visits are no other caller's" {
+  var story = after_weekly_calls(address("10.0.0.8"))
+  story.declare([], 1)
+  expect story.date_of_verdict() == "2027-02-10"
+}
+
+test "a declaration applies to past days, and takes back only a verdict that no longer holds" {
+  var story = Story.new()
+  story.watch(30)
+  story.declare(["yearly Jan 20"], 1)
+  expect story.is_unused()
+  story.declare(["yearly Jan 20"], 2)
+  expect story.history.progress.phase is :starting and story.history.progress.trials_passed == 2
+  expect story.history.progress.quiet > 24h * 20
+}
+
+test "removing a declaration leaves what was learned" {
+  var story = after_weekly_calls(user())
+  story.declare(["yearly Jan 20"], 1)
+  story.watch(5)
+  story.policy = hasty()
+  story.history.apply(story.policy)
+  expect story.date_of_verdict() == "2027-02-10"
+}
+
+type Step = watch(Days) | look_away(Days) | restart | user_calls | other_calls
+type Steps = List<Step> where it.size <= 30
+
+fn Story.follow(edit self, step: Step) {
+  match step {
+    :watch(days) => @watch(days)
+    :look_away(days) => @look_away(days)
+    :restart => @watch_with_gap(5m)
+    :user_calls => @call(user())
+    :other_calls => @call(address("10.0.0.8"))
+  }
+}
+
+test "a declaration never delays a trial, and without missed visits never hastens a verdict" (
+  steps: Steps,
+) {
+  var plain = after_weekly_calls(user()), declaring = after_weekly_calls(user())
+  declaring.declare(each([], ["weekly Mon"], ["monthly 3", "quarterly Jan 5"]))
+  for step in steps + [:watch(12), :watch(12), :watch(12)] {
+    plain.follow(step)
+    declaring.follow(step)
+    if plain.is_unused() { return }
+    expect declaring.history.progress == plain.history.progress and not declaring.is_unused()
   }
 }

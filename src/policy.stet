@@ -25,3 +25,14 @@ pub fn Policy.is_health_checker(self, address: addr.Addr) -> Bool {
 
   @health_checkers.any(network => network.contains(address))
 }
+
+pub fn Policy.visits_to_miss(self, address: addr.Addr) -> Count {
+  claim result
+    == if @declared.get(address) is some(caller) and caller.missed_visits is some(own) {
+      own
+    } else {
+      @missed_visits
+    }
+
+  @declared.get(address)?.missed_visits else @missed_visits
+}

@@ -114,13 +114,14 @@ fn Subject.users_table(self, today: Day) -> Text {
 }
 
 fn Subject.row(self, address: Addr, user: Caller, today: Day, counted: WatchedDays) -> List<Text> {
-  missed = user.missed_visits(counted).map(count => {
-    if count >= @policy.missed_visits {
+  expectation = @history.expectation(address, @policy, counted)
+  missed = expectation.missed_visits(counted).map(count => {
+    if count >= expectation.visits_to_miss {
       "{count}, so it's gone"
-    } else if user.unwatched_visits(today, counted) is some(unwatched) and unwatched > 0 {
-      "{count} of {@policy.missed_visits} ({unwatched} not watched)"
+    } else if expectation.unwatched_visits(today, counted) is some(unwatched) and unwatched > 0 {
+      "{count} of {expectation.visits_to_miss} ({unwatched} not watched)"
     } else {
-      "{count} of {@policy.missed_visits}"
+      "{count} of {expectation.visits_to_miss}"
     }
   })
 
