@@ -2,11 +2,10 @@
 import addr { Addr }
 import time
 import unicode
-import ./caller { Caller }
 import ./habits { Cycle, Habit, month_name, weekday_names }
 import ./history { History }
 import ./policy { Policy }
-import ./watch { Day, WatchedDays, day_of }
+import ./watch { WatchedDays }
 
 pub data Subject {
   name: Text,
@@ -74,7 +73,8 @@ fn Subject.status(self) -> Text {
 }
 
 fn Subject.details(self) -> Text {
-  last_check = @history.last_check else return ""
+  users = @users()
+  last_check = @history.last_check else return if users.is_empty() { "" } else { @table(users) }
   progress = @history.progress
   var text = if @is_watched { "As of" } else { "NOT BEING WATCHED. As of" }
   text.add(" {moment_text(last_check)}: quiet for {length_text(progress.quiet)}")
@@ -82,7 +82,7 @@ fn Subject.details(self) -> Text {
   text.add(
     " {progress.trials_passed.with_noun("trial", "trials")} passed ({@policy.trials} needed)\n"
   )
-  text.add(@users_table(day_of(last_check)))
+  text.add(if users.is_empty() { "No user has called\n" } else { @table(users) })
 
   checkers = @history.callers.filter_map((address, known) => {
     if known.is_health_checker { "{address}" } else { none }
@@ -95,25 +95,30 @@ fn Subject.details(self) -> Text {
   text
 }
 
-// The latest to have called comes first.
-fn Subject.users_table(self, today: Day) -> Text {
-  var users =
-    @history.callers.keys().filter(address => not @history.callers[address].is_health_checker)
-  if users.is_empty() { return "No user has called\n" }
-  users.sort_by(address => -@history.callers[address].last_seen.micros())
+// The latest to have called comes first, and those who never have come last.
+fn Subject.users(self) -> List<Addr> {
+  callers = @history.callers
+  var users = callers.keys().filter(address => not callers[address].is_health_checker)
+  users.sort_by(address => -callers[address].last_seen.micros())
+  users + @policy.declared.keys().filter(address => not callers.has(address))
+}
 
+fn Subject.label(self, address: Addr) -> Text {
+  @policy.declared.get(address).map(caller => "{caller.name} ({address})") else "{address}"
+}
+
+fn Subject.table(self, users: [Addr]) -> Text {
   var rows: List<List<Text>> = [
     ["Caller", "Calls", "First seen", "Last seen", "Habit", "Missed visits"],
   ]
   counted = @history.counted_days(@policy)
-  for address in users {
-    rows.push(@row(address, @history.callers[address], today, counted))
-  }
+  for address in users { rows.push(@row(address, counted)) }
 
   unicode.format_table(rows, [:left, :right])
 }
 
-fn Subject.row(self, address: Addr, user: Caller, today: Day, counted: WatchedDays) -> List<Text> {
+fn Subject.row(self, address: Addr, counted: WatchedDays) -> List<Text> {
+  today = @history.today()
   expectation = @history.expectation(address, @policy, counted)
   missed = expectation.missed_visits(counted).map(count => {
     if count >= expectation.visits_to_miss {
@@ -125,14 +130,22 @@ fn Subject.row(self, address: Addr, user: Caller, today: Day, counted: WatchedDa
     }
   })
 
+  known = @history.callers.get(address)
   [
-    "{address}",
-    user.calls.with_commas(),
-    "{time.date(user.first_seen)}",
-    moment_text(user.last_seen),
-    habits_text(user.habits),
+    @label(address),
+    (known?.calls else 0).with_commas(),
+    known.map(user => "{time.date(user.first_seen)}") else "-",
+    known.map(user => moment_text(user.last_seen)) else "never",
+    habit_cell(known?.habits else [], @policy.declared.get(address)?.habits else []),
     missed else "-",
   ]
+}
+
+fn habit_cell(learned: [Habit], declared: [Habit]) -> Text {
+  var parts = List<Text>()
+  if not learned.is_empty() { parts.push(habits_text(learned)) }
+  if not declared.is_empty() { parts.push("declared {habits_text(declared)}") }
+  if parts.is_empty() { "none found" } else { parts.join("; ") }
 }
 
 fn habits_text(all: [Habit]) -> Text {
@@ -160,7 +173,7 @@ fn habits_text(all: [Habit]) -> Text {
     if not own.is_empty() { parts.push("{cycle.word} ({own.join(", ")})") }
   }
 
-  if parts.is_empty() { "none found" } else { parts.join(", ") }
+  parts.join(", ")
 }
 
 fn moment_text(moment: Moment) -> Text {
@@ -196,3 +209,6 @@ expect habits_text([
   :longer(:quarterly, 3, 31),
   :longer(:yearly, 12, 30),
 ]) == "quarterly (Jan 5, end of Mar), yearly (Dec 30)"
+
+expect habit_cell([:weekly(1)], [:longer(:yearly, 1, 20), :longer(:yearly, 4, 6)])
+  == "weekly (Mon); declared yearly (Jan 20, Apr 6)"
