@@ -84,15 +84,20 @@ test "declared callers are named, and those that never called come last, in the 
     expect not report().contains("No user has called")
     for machine in ["desk", "laptop"] { expect call(machine) == "hello" }
     wait(30s)
-    expect report().lines()[4..]
-      == """
-          Caller            Calls  First seen  Last seen             Habit                     Missed visits
-          10.0.0.4              1  2027-03-01  2027-03-01 09:00 UTC  none found                -
-          desk (10.0.0.2)       1  2027-03-01  2027-03-01 09:00 UTC  declared weekly (Tue)     0 of 3
-          tax (10.2.0.14)       0  -           never                 declared yearly (Jan 20)  0 of 3
-          audit (10.1.0.1)      0  -           never                 none found                -
-          Health checkers, not counted: 127.0.0.1
-        """.lines()
+    expect report() == """
+      Ready for removal: none
+
+      payroll: running
+        As of 2027-03-01 09:00 UTC: quiet for 23s (1m needed), 0 trials passed (2 needed)
+        Caller            Calls  First seen  Last seen             Habit                     Missed visits
+        10.0.0.4              1  2027-03-01  2027-03-01 09:00 UTC  none found                -
+        desk (10.0.0.2)       1  2027-03-01  2027-03-01 09:00 UTC  declared weekly (Tue)     0 of 3
+        tax (10.2.0.14)       0  -           never                 declared yearly (Jan 20)  0 of 3
+        audit (10.1.0.1)      0  -           never                 none found                -
+        No verdict before 2030-01-28, waiting for tax (10.2.0.14)
+        Health checkers, not counted: 127.0.0.1
+
+      """
   })
 }
 
@@ -101,5 +106,36 @@ test "a declared caller holds up the verdict, and no trial" {
     wait(170s)
     expect Payroll.commands() == "halt boot halt boot halt"
     expect report().starts_with("Ready for removal: none\n\npayroll: stopped for trial 3")
+  })
+}
+
+fn tax_and_audit(tax: Str, audit: Str) -> Text {
+  declaring(
+    `{ "name": "tax", "address": "10.2.0.14", `
+      + tax
+      + ` },`
+      + `{ "name": "audit", "address": "10.0.0.2", `
+      + audit
+      + " }"
+  )
+}
+
+test "the report waits for the caller who takes longest, or the first in the table among ties" {
+  yearly = `"due": ["yearly Jan 20"], "missed_visits": 1`
+  (audit, does_audit_call, line) = each(
+    (yearly, false, "2028-01-28, waiting for tax (10.2.0.14)"),
+    (yearly, true, "2028-01-28, waiting for audit (10.0.0.2)"),
+    (yearly.replace("20", "21"), false, "2028-01-29, waiting for audit (10.0.0.2)"),
+    (`"due": ["monthly 20"]`, true, "2028-01-28, waiting for tax (10.2.0.14)"),
+    (
+      yearly.replace(": 1", ": 9223372036854775807"),
+      false,
+      "9999-12-31, waiting for audit (10.0.0.2)",
+    ),
+  )
+  play(tax_and_audit(yearly, audit), () => {
+    if does_audit_call { expect call("desk") == "hello" }
+    wait(2s)
+    expect report().contains("\n  No verdict before {line}\n")
   })
 }

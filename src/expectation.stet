@@ -27,3 +27,11 @@ pub fn Expectation.is_expected(self, counted: WatchedDays) -> Bool {
 
   @habits.any(habit => habit.missed_since(@last_call, counted) < @visits_to_miss)
 }
+
+// The first day on which it will have missed enough, if it stays away, and `today` and all later
+// days count. It's none if it isn't expected.
+pub fn Expectation.day_when_gone(self, today: Day, counted: WatchedDays) -> Day? {
+  @habits
+    .filter_map(habit => habit.day_when_missed(@visits_to_miss, @last_call, today, counted))
+    .max()
+}

@@ -10,6 +10,8 @@ pub const weekday_names: [Str; 7] = ["Mon", "Tue", "Wed", "Thu", "Fri", "Sat", "
 
 pub fn month_name(month: time.Month) -> Text { time.month_names[month - 1][..3] }
 
+const end_of_calendar: Day = time.Date { year: 9999, month: 12, day: 31 }.day_number()
+
 pub table Cycle | months: Int | word: Str {
   quarterly     | 3           | "quarterly"
   half_yearly   | 6           | "half-yearly"
@@ -117,6 +119,28 @@ pub fn Habit.unwatched_since(self, last_call: Day, today: Day, watched: WatchedD
   }
 
   count
+}
+
+// The first day on which `count` visits will have been missed, if the caller stays away, and
+// `today` and all later days are watched. It's none if they already have been.
+pub fn Habit.day_when_missed(
+  self,
+  count: Int,
+  last_call: Day,
+  today: Day,
+  watched: WatchedDays,
+) -> Day? {
+  claim (result is none) == (@missed_since(last_call, watched) >= count)
+
+  left = count - @missed_since(last_call, watched)
+  if left <= 0 { return none }
+  for next in max(last_call + @slack() + 1, today - @slack())..=end_of_calendar {
+    if not @is_due(next) or not watched.covers(next - @slack(), today - 1) { continue }
+    last = @due_after(next, left - 1) else break
+    return Day.of(last + @slack() + 1) else break
+  }
+
+  end_of_calendar
 }
 
 // A caller may have several habits, such as one for each working day and one for the month's end.

@@ -275,3 +275,32 @@ test "missing a visit of a longer habit takes all 15 of its days" {
   expect habit.missed_since(due - 8, watched_days(due - 7, due + 7)) == 1
   expect habit.missed_since(due - 7, watched_days(due - 7, due + 7)) == 0
 }
+
+type Visits = Int where 1 <= it <= 4
+type DayOfYear = Int where 0 <= it < 400
+
+test "enough visits are missed on the day that's forecast, and not on the day before" (
+  count: Visits,
+  last_call: DayOfYear,
+  today: DayOfYear,
+  breaks: List<DayOfYear>,
+  date: time.Day,
+) {
+  habit =
+    each(Habit.weekly(date % 7 + 1), Habit.monthly(date), Habit.longer(each(Cycle.all), 2, date))
+  watched = watched_days(monday(), monday() + today - 1, breaks.map(at => monday() + at))
+  forecast = habit.day_when_missed(count, monday() + last_call, monday() + today, watched)
+  expect (forecast is none) == (habit.missed_since(monday() + last_call, watched) >= count)
+  if forecast is some(gone) {
+    almost = watched.plus(on_offsets(gone - 1 - monday(), n => n >= today))
+    expect habit.missed_since(monday() + last_call, almost) == count - 1
+    expect habit.missed_since(monday() + last_call, almost.plus([gone - 1])) == count
+  }
+}
+
+test "a day that's beyond the calendar is given as its last" {
+  habit = each(Habit.weekly(1), Habit.monthly(31), Habit.longer(:yearly, 12, 31))
+  (count, last_call) =
+    each((Int.max_value(), monday()), (1_000_000, monday()), (1, day("9999-12-27")))
+  expect habit.day_when_missed(count, last_call, monday(), WatchedDays.new()) == day("9999-12-31")
+}

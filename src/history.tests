@@ -3,6 +3,7 @@ import time
 import ./dates { day, noon }
 import ./habits { Habit }
 import ./policy { Count, Declaration }
+import ./report { Subject }
 
 fn address(text: Str) -> Addr { addr.parse(text) else panic("not an address") }
 
@@ -432,5 +433,43 @@ test "a declaration never delays a trial, and without missed visits never hasten
     declaring.follow(step)
     if plain.is_unused() { return }
     expect declaring.history.progress == plain.history.progress and not declaring.is_unused()
+  }
+}
+
+fn Story.reported_day(self) -> Day? {
+  text = report.write([Subject { name: "a", policy: @policy, history: @history, is_watched: true }])
+  day((try text.cut_text("No verdict before ").1)[..10])
+}
+
+test "if nobody calls, no verdict comes before the reported day, and nobody is expected on it" (
+  steps: Steps,
+  later: List<Event>,
+  allows_gaps: Bool,
+) {
+  var story = Story.new()
+  if allows_gaps { story.policy.allowed_gap = 10m }
+  story.declare(each([], ["weekly Mon"], ["monthly 3", "quarterly Jan 5"]), each(none, 1))
+  story.watch(1)
+  for step in steps { story.follow(step) }
+  reported = story.reported_day() else return
+
+  var unbroken = copy story
+  while unbroken.today < reported {
+    expect not unbroken.is_unused() and not unbroken.history.are_regulars_gone(story.policy)
+    unbroken.watch(1)
+  }
+
+  // The day of the last check may already have been spoiled.
+  if unbroken.history.counted_days(story.policy).days.has(story.today) {
+    expect unbroken.history.are_regulars_gone(story.policy) and unbroken.reported_day() is none
+  }
+
+  for event in later {
+    story.follow(match event {
+      :watch(days) => :watch(days)
+      :look_away(days) => :look_away(days)
+    })
+
+    expect story.today >= reported or not story.is_unused()
   }
 }

@@ -26,9 +26,11 @@ test "a monthly caller keeps a service from being unused, until it has missed th
     expect call("desk") == "hello"
     pass_days(94)  // It's July 4, so the third visit could still come.
     expect report().contains("monthly (day 1)  2 of 3\n") and not is_ready()
+    expect report().contains("\n  No verdict before 2027-07-05, waiting for 10.0.0.2\n")
     pass_days(1)  // The sixth trial has over a month to go.
     expect report().contains("monthly (day 1)  3, so it's gone") and is_ready()
     expect report().contains("5 trials passed") and not Payroll.is_up()
+    expect not report().contains("No verdict")
     pass_days(40)
     expect report().contains("monthly (day 1)  4, so it's gone") and is_ready()
   })

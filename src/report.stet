@@ -5,7 +5,7 @@ import unicode
 import ./habits { Cycle, Habit, month_name, weekday_names }
 import ./history { History }
 import ./policy { Policy }
-import ./watch { WatchedDays }
+import ./watch { Day, WatchedDays }
 
 pub data Subject {
   name: Text,
@@ -83,6 +83,9 @@ fn Subject.details(self) -> Text {
     " {progress.trials_passed.with_noun("trial", "trials")} passed ({@policy.trials} needed)\n"
   )
   text.add(if users.is_empty() { "No user has called\n" } else { @table(users) })
+  if @longest_wait(users) is some((day, address)) {
+    text.add("No verdict before {time.Date.from_day_number(day)}, waiting for {@label(address)}\n")
+  }
 
   checkers = @history.callers.filter_map((address, known) => {
     if known.is_health_checker { "{address}" } else { none }
@@ -101,6 +104,19 @@ fn Subject.users(self) -> List<Addr> {
   var users = callers.keys().filter(address => not callers[address].is_health_checker)
   users.sort_by(address => -callers[address].last_seen.micros())
   users + @policy.declared.keys().filter(address => not callers.has(address))
+}
+
+// The user that will be the last to have missed enough, or the first of several, and on which day.
+fn Subject.longest_wait(self, users: [Addr]) -> (Day, Addr)? {
+  counted = @history.counted_days(@policy)
+  waits = users.filter_map(address => {
+    (
+      try @history.expectation(address, @policy, counted).day_when_gone(@history.today(), counted),
+      address,
+    )
+  })
+
+  waits.max_by(((day, _)) => day)
 }
 
 fn Subject.label(self, address: Addr) -> Text {
