@@ -25,7 +25,7 @@ pub fn Expectation.unwatched_visits(self, today: Day, counted: WatchedDays) -> I
 pub fn Expectation.is_expected(self, counted: WatchedDays) -> Bool {
   claim result == any habit in @habits { habit.missed_since(@last_call, counted) < @visits_to_miss }
 
-  @habits.any(habit => habit.missed_since(@last_call, counted) < @visits_to_miss)
+  @habits.any(habit => not habit.has_missed(@visits_to_miss, @last_call, counted))
 }
 
 // The first day on which it will have missed enough, if it stays away, and `today` and all later

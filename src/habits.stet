@@ -111,6 +111,19 @@ pub fn Habit.missed_since(self, last_call: Day, watched: WatchedDays) -> Int {
   watched.days.count(day => day - @slack() > last_call and @was_watched_for(day, watched))
 }
 
+// This may be asked of every caller at every check, so it stops counting once there are enough.
+pub fn Habit.has_missed(self, count: Int, last_call: Day, watched: WatchedDays) -> Bool {
+  claim result == (@missed_since(last_call, watched) >= count)
+
+  var missed = 0
+  for day in watched.days {
+    if missed >= count { return true }
+    if day - @slack() > last_call and @was_watched_for(day, watched) { missed += 1 }
+  }
+
+  missed >= count
+}
+
 // The visits since then whose days were all over before `today`, but weren't all watched.
 pub fn Habit.unwatched_since(self, last_call: Day, today: Day, watched: WatchedDays) -> Int {
   var count = 0
@@ -132,8 +145,8 @@ pub fn Habit.day_when_missed(
 ) -> Day? {
   claim (result is none) == (@missed_since(last_call, watched) >= count)
 
+  if @has_missed(count, last_call, watched) { return none }
   left = count - @missed_since(last_call, watched)
-  if left <= 0 { return none }
   for next in max(last_call + @slack() + 1, today - @slack())..=end_of_calendar {
     if not @is_due(next) or not watched.covers(next - @slack(), today - 1) { continue }
     last = @due_after(next, left - 1) else break
