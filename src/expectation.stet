@@ -3,7 +3,7 @@ import ./habits { Habit }
 import ./policy { Count }
 import ./watch { Day, WatchedDays }
 
-pub data Expectation { habits: List<Habit>, last_call: Day, visits_to_miss: Count }
+pub data Expectation { habits: List<Habit>, last_call: Int, visits_to_miss: Count }
 
 // The visits that a regular caller has missed, by the habit that has missed the fewest. It's none
 // for a caller that has no habit.

@@ -101,7 +101,7 @@ fn Habit.was_watched_for(self, day: Day, watched: WatchedDays) -> Bool {
 }
 
 // The visits that have been missed since the caller last called.
-pub fn Habit.missed_since(self, last_call: Day, watched: WatchedDays) -> Int {
+pub fn Habit.missed_since(self, last_call: Int, watched: WatchedDays) -> Int {
   // A visit isn't missed if the caller came, or could have come unseen, on any day near it.
   spec near = if self is :weekly(_) { 1 } else if self is :monthly(_) { 3 } else { 7 }
   claim result == watched.days.count(due => {
@@ -112,7 +112,7 @@ pub fn Habit.missed_since(self, last_call: Day, watched: WatchedDays) -> Int {
 }
 
 // This may be asked of every caller at every check, so it stops counting once there are enough.
-pub fn Habit.has_missed(self, count: Int, last_call: Day, watched: WatchedDays) -> Bool {
+pub fn Habit.has_missed(self, count: Int, last_call: Int, watched: WatchedDays) -> Bool {
   claim result == (@missed_since(last_call, watched) >= count)
 
   var missed = 0
@@ -125,7 +125,7 @@ pub fn Habit.has_missed(self, count: Int, last_call: Day, watched: WatchedDays) 
 }
 
 // The visits since then whose days were all over before `today`, but weren't all watched.
-pub fn Habit.unwatched_since(self, last_call: Day, today: Day, watched: WatchedDays) -> Int {
+pub fn Habit.unwatched_since(self, last_call: Int, today: Day, watched: WatchedDays) -> Int {
   var count = 0
   for due in last_call + @slack() + 1..today - @slack() {
     if @is_due(due) and not @was_watched_for(due, watched) { count += 1 }
@@ -139,7 +139,7 @@ pub fn Habit.unwatched_since(self, last_call: Day, today: Day, watched: WatchedD
 pub fn Habit.day_when_missed(
   self,
   count: Int,
-  last_call: Day,
+  last_call: Int,
   today: Day,
   watched: WatchedDays,
 ) -> Day? {

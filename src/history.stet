@@ -290,7 +290,7 @@ pub fn History.end_watch(edit self, check: Check) {
 pub fn History.today(self) -> Day { day_of(@last_check else Moment.epoch()) }
 
 // A caller that has never called is taken to have called just before the earliest day that counts.
-fn History.last_call(self, address: Addr, counted: WatchedDays) -> Day {
+fn History.last_call(self, address: Addr, counted: WatchedDays) -> Int {
   claim if @callers.get(address) is some(known) {
     result == day_of(known.last_seen)
   } else {
@@ -351,6 +351,30 @@ pub fn History.is_unused(self, policy: Policy) -> Bool {
     and @progress.last_trial >= policy.first_trial
     and @progress.trials_passed >= policy.trials
     and @are_regulars_gone(policy)
+}
+
+// Unless a declaration has `missed_visits`, a verdict that holds with it would hold without it.
+pub proof fn declaring_only_delays(
+  history: History,
+  plain: Policy,
+  declaring: Policy,
+  address: Addr,
+) {
+  require identical(declaring, Policy { ..plain, declared: declaring.declared })
+  require not plain.declared.has(address)
+  require declaring.declared.get(address) is some(added) and added.missed_visits is none
+  require every other: Addr {
+    other == address or declaring.declared.get(other) == plain.declared.get(other)
+  }
+
+  claim if history.is_unused(declaring) { history.is_unused(plain) }
+
+  prove identical(history.counted_days(declaring), history.counted_days(plain))
+  prove every other: Addr {
+    declaring.visits_to_miss(other) == plain.visits_to_miss(other)
+  }
+
+  prove every other, caller in plain.declared { declaring.declared.get(other) == caller }
 }
 
 // Brings a saved history into line with a policy that may have changed.
