@@ -401,6 +401,17 @@ test "a declaration applies to past days, and takes back only a verdict that no 
   expect story.history.progress.quiet > 24h * 20
 }
 
+test "a caller that never called has no unwatched visits from before the earliest day that counts" {
+  var story = Story.new()
+  story.declare(["weekly Mon"])
+  story.look_away(21)
+  story.watch(10)  // From Monday, January 25, whose visit is too early. February 1's is missed.
+  story.look_away(14)
+  counted = story.history.counted_days(story.policy)
+  expectation = story.history.expectation(user(), story.policy, counted)
+  expect story.missed_visits() == 1 and expectation.unwatched_visits(story.today, counted) == 2
+}
+
 test "removing a declaration leaves what was learned" {
   var story = after_weekly_calls(user())
   story.declare(["yearly Jan 20"], 1)

@@ -270,6 +270,19 @@ def test_many_callers():
     wait_until(lambda: report().count("  127.1.") == len(sources))
 
 
+def test_many_declared_callers():
+    """The history is the one with 10,000 callers. As many again are declared, and never called."""
+    due = ["weekly Mon", "monthly 31", "quarterly Apr 5", "half-yearly Jan 5", "yearly Jan 20"]
+    sources = [f"127.{net}.{n // 250}.{n % 250 + 1}" for net in [1, 2] for n in range(10_000)]
+    callers = [{"name": f"job-{n}", "address": at, "due": due} for n, at in enumerate(sources)]
+    callers[-1]["missed_visits"] = 2**63 - 1
+    with open("retirer.json", "w") as file:
+        json.dump({"services": [{**service_at("127.0.0.1", "payroll"), "callers": callers}]}, file)
+    text = report()
+    assert text.count("declared weekly (Mon)") == 20_000 and text.count(" never ") == 10_000
+    assert "\n  No verdict before 9999-12-31, waiting for job-19999 (127.2.39.250)\n" in text
+
+
 def test_a_rename_is_refused_among_odd_leftovers():
     """The history is the one with 10,000 callers."""
     with open("data/junk.history", "w") as file:
@@ -300,6 +313,7 @@ def main():
             test_a_broken_connection_is_passed_on()
             test_the_answer_to_a_refused_upload_is_passed_on()
             test_many_callers()
+        test_many_declared_callers()
         test_a_rename_is_refused_among_odd_leftovers()
     finally:
         subprocess.run(STOP, shell=True)
