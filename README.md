@@ -17,7 +17,10 @@ Build it with `stet release -o out/retirer`. Move each service to another port o
       "ports": [{ "listen": ":8443", "backend": "127.0.0.1:18443" }],
       "stop": "systemctl stop old-payroll",
       "start": "systemctl start old-payroll",
-      "policy": { "missed_visits": 4 }
+      "policy": { "missed_visits": 4 },
+      "callers": [
+        { "name": "tax", "address": "10.2.0.20", "due": ["yearly Jan 20"], "missed_visits": 1 }
+      ]
     }
   ]
 }
@@ -32,10 +35,14 @@ Some months later, a report might say:
 
     old-payroll: stopped for trial 2, 3d 4h of 14d
       As of 2027-05-17 09:12 UTC: quiet for 46d 4h (35d needed), 1 trial passed (3 needed)
-      Caller     Calls  First seen  Last seen             Habit            Missed visits
-      10.2.0.14      3  2027-02-01  2027-04-01 05:00 UTC  monthly (day 1)  1 of 4
-      10.1.7.3      41  2027-01-11  2027-03-08 02:00 UTC  weekly (Mon)     9, so it's gone
+      Caller           Calls  First seen  Last seen             Habit                     Missed visits
+      10.2.0.14            3  2027-02-01  2027-04-01 05:00 UTC  monthly (day 1)           1 of 4
+      10.1.7.3            41  2027-01-11  2027-03-08 02:00 UTC  weekly (Mon)              9, so it's gone
+      tax (10.2.0.20)      1  2027-01-20  2027-01-20 06:00 UTC  declared yearly (Jan 20)  0 of 1
+      No verdict before 2028-01-28, waiting for tax (10.2.0.20)
       Health checkers, not counted: 10.0.9.1
+
+`No verdict before` gives the first day on which every caller will have missed enough visits, if nobody calls and every day from the last check's on counts. Trials or unwatched days can make the verdict later.
 
 The report goes by what was saved. A service is marked NOT BEING WATCHED once its last saved check is older than 24 times `check_every`, as happens if the retirer is down or its saves fail. It's then left off the first line, and if it would have been there, it's named on a second: `Unused when last watched: old-payroll`. **So a report can be stale for 2 minutes before it's marked,** by default, and for a day if `check_every` is `"1h"`. If the date has been set back since that check, add that much. A service that a user woke in that time can still be listed as ready.
 
@@ -56,6 +63,17 @@ A service's `policy` overrides the common one, except that its health checkers a
 | `check_every` | `"5s"` | How often it checks the time, and that stopped services are still stopped. At most `"1h"` |
 | `command_timeout` | `"2m"` | How long a stop or a start may take, including for the ports to close or open |
 
+**A rare job needs declaring if it has been seen only once, or shares its address with a frequent one.** A quarterly, half-yearly or yearly habit is only learned from two visits in a row, and a frequent job's calls hide them. List such jobs in their service's `callers`:
+
+| In a caller | Default | Meaning |
+|-|-|-|
+| `name` | required | What the report calls it. It has the form of a service's name |
+| `address` | required | One IP address, which isn't declared twice for the service, or among its health checkers |
+| `due` | none | Habits that add to the learned ones, such as `"weekly Mon"`, `"monthly 15"`, `"quarterly Apr 5"`, `"half-yearly Jan 5"` and `"yearly Jan 20"`. A short month uses its last day |
+| `missed_visits` | the policy's | How many visits it has to miss, of each of its habits, learned or declared |
+
+A caller with `due` is waited for even if it has never called, so by default a yearly one holds up the verdict for up to three years. Declarations apply to past days, and take back a verdict that no longer holds. They never delay a trial, and removing one leaves what was learned.
+
 A visit is only missed if all the days on which it might have come count: 3 for a weekly habit, 7 for a monthly one, and 15 for a longer one. So on a machine that restarts every week, a service with a monthly caller is never declared unused, unless `allowed_gap` covers the restart. The report then says why: `0 of 3 (4 not watched)` means that 4 visits have been due since its last call, on days that didn't all count. The setting covers crashes, freezes and failing saves too, but a gap is never quiet time or trial time. It applies to past days as well, so lowering it can take a verdict back. A freeze or a failing save is measured from check to check, and a crash from the last saved check, which can be 12 checks earlier. So keep `check_every` well below `allowed_gap`.
 
 **A caller who only ever comes during an allowed gap will be written off.** If a job calls at 03:00 on Sundays, and that's when the retirer restarts, its visits count as missed.
@@ -66,13 +84,14 @@ A visit is only missed if all the days on which it might have come count: 3 for 
 
 To rename a service, stop the retirer, and rename its `NAME.history` in the data folder too. If you forget, `run` refuses to start, and names the file. It does so when a service has no history, and one of its listen addresses is in the history of a name that's no longer in the config. If the service isn't the same one, start it and remove that file. If you swap or reuse names, `run` starts, and only warns in its log. It can't tell if you change a service's name and all of its listen addresses at once.
 
-Habits are worked out again at each caller's first visit of the day, which takes about 0.8 ms for a daily caller. So if some 2,500 addresses hold connections open over midnight, the next checks are late, and the day may not count as watched for any service.
+Habits are worked out again at each caller's first visit of the day, which takes about 0.8 ms for a daily caller. So if some 2,500 addresses hold connections open over midnight, the next checks are late, and the day may not count as watched for any service. While a service is on a trial that only its callers make necessary, each check looks at their missed visits, which holds up relaying for 30 to 60 ms if there are 10,000 daily callers and three years of history.
 
 The exit code is 2 for a mistake in the arguments or the config, and 1 for any other failure. NOTES.md has the finer rules, and the open questions.
 
 ## Limits
 
-- Only weekly and monthly habits are learned. A caller that comes less often is only protected by the quiet period and the trials, which take about three months by default. So give its service a `quiet_period` that's longer than the time between its calls.
+- A caller with no habit, learned or declared, is only protected by the quiet period and the trials, which take about three months by default. If it keeps to no date that can be declared, give its service a `quiet_period` that's longer than the time between its calls.
+- A rare job that's run again a month later looks like a monthly one, and is only waited for as that, unless it's declared.
 - A port that's taken out of the config no longer matters. Its regular callers go on missing their visits, even if they reach the service some other way.
 - **Don't list a load balancer that forwards or steers users as a health checker.** Their calls wouldn't count, or it would send a stopped service nobody, and the trials would pass. The retirer belongs in front of it.
 - A service with no history is taken to be running, unless it's refused as renamed. If a stopped service's history is lost, it stays down until someone starts it.
@@ -104,14 +123,15 @@ Each proof is about one call of a function, or about every method of a service's
 - No service is watched, stopped or started until the check for renamed services has passed. What that check finds is only tested.
 
 **The verdict**
-- The services that are ready for removal are exactly those that aren't marked NOT BEING WATCHED, were left stopped after enough quiet time and enough trials, the last no shorter than `first_trial`, and whose users have missed enough visits of every habit that was found. A visit is missed only if the caller hasn't called since, and each day that it could have come on counts. The days on which a visit is due, and when a service is marked, are only tested.
+- The services that are ready for removal are exactly those that aren't marked NOT BEING WATCHED, were left stopped after enough quiet time and enough trials, the last no shorter than `first_trial`, and whose users have missed enough visits of every habit that was found or declared, even those that have never called. Enough is the caller's own `missed_visits`, or else the policy's. A visit is missed only if the caller hasn't called since, and each day that it could have come on counts. The days on which a visit is due, and when a service is marked, are only tested.
+- If a verdict holds with a declaration that has no `missed_visits`, it holds for the same history without it. That the trials are the same either way is only tested.
 
 **Relaying**
 - Before anything is relayed to either side, its connection is set to be reset when it closes. One side is only told that the other has finished if it has, and every write to that side succeeded. That the bytes are the same is only tested.
 
 ## What's only tested
 
-Besides the above: that a waiting user is let through once the service is up, that a start is retried, that a connection ends when a side has gone, that no time counts while saves fail, reading the config, writing and reading the saved history, counting the visits that weren't watched, and wording the report. The tests run the real program on a simulated machine, through months of calls, crashes, power cuts, full disks and changes of date, and through generated stories that mix calls, outages and changes of date. test/run.py uses real sockets and commands, with broken uploads, every way to end a connection, a log that nobody reads, a 256 MB stream and 10,000 callers.
+Besides the above: that a waiting user is let through once the service is up, that a start is retried, that a connection ends when a side has gone, that no time counts while saves fail, reading the config, writing and reading the saved history, counting the visits that weren't watched, that no verdict comes before the reported day, and wording the report. The tests run the real program on a simulated machine, through months of calls, crashes, power cuts, full disks and changes of date, and through generated stories that mix calls, outages and changes of date. test/run.py uses real sockets and commands, with broken uploads, every way to end a connection, a log that nobody reads, a 256 MB stream, 10,000 callers and 20,000 declared ones.
 
 The config and a saved history are checked when they're read. Indexes and arithmetic that the compiler can't prove safe are checked as the program runs, and nothing proves that it never panics.
 
@@ -119,7 +139,7 @@ The config and a saved history are checked when they're read. Indexes and arithm
 
 | In src/ | What it has |
 |-|-|
-| watch, coverage, habits, caller, policy, progress, history | The rules, which use no ports |
+| watch, coverage, habits, caller, expectation, policy, progress, history | The rules, which use no ports |
 | rules | The terms that the claims are written in |
 | daemon, station | Each service's tasks, and the state that they share |
 | door, relay | Answering and relaying calls |
