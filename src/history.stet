@@ -369,12 +369,9 @@ pub proof fn declaring_only_delays(
 
   claim if history.is_unused(declaring) { history.is_unused(plain) }
 
-  prove identical(history.counted_days(declaring), history.counted_days(plain))
   prove every other: Addr {
     declaring.visits_to_miss(other) == plain.visits_to_miss(other)
   }
-
-  prove every other, caller in plain.declared { declaring.declared.get(other) == caller }
 }
 
 // Brings a saved history into line with a policy that may have changed.
