@@ -1,7 +1,8 @@
 # Notes
 
 ## Open questions
-- **Does a shorter habit explain visits that are only in a row because those between them weren't watched?** For now it doesn't. On a machine that restarts every week, two visits a year apart are a monthly habit, since no monthly visit was seen to be missed. If that explained them, no longer habit would be learned there, and with `allowed_gap` a live yearly job's service would be declared unused in under four months. So such a caller gets the longer habits as well. The price is that a monthly caller whose only two visits are on either side of a two-month outage is taken for a quarterly one too, until it calls the next month.
+- **May a regular caller outlast `forget_after`?** For now it does, until it has missed its visits. The ticket only spares declared callers and health checkers, but forgetting one that's still expected would break rule 5: with `"90d"`, a live yearly job's service would be declared unused. The price is that such an address stays on disk for longer, and for good if its visits are never watched.
+- **Should a caller with no habit yet be kept for long enough to show one?** For now it isn't, as the ticket says. So with `"90d"`, a quarterly job is usually forgotten just before its second visit, and is never learned. It has to be declared.
 
 ## Rules that must always hold
 1. Time when the retirer wasn't watching never counts as quiet or as part of a trial. A visit never counts as missed if any of its days had more unwatched time than today's config allows.
@@ -14,6 +15,8 @@
 8. `run` doesn't start if a service has no history, and one of its listen addresses is in the readable history of a name that's no longer in the config. Any other address that's new to a service, and is in another name's history, gets a warning in the log.
 9. A declaration without `missed_visits` never brings a verdict sooner, and no declaration delays a trial.
 10. If nobody calls, and neither the config nor the clock is changed, no verdict comes before the day that the report gives.
+11. A user who was seen within `forget_after` is never forgotten, and keeps all of its calls.
+12. Forgetting a user leaves the service's quiet time and passed trials as they were.
 
 ## Other rules
 - A caller is an IP address, so systems behind one proxy or NAT are one caller. Only TCP is relayed, and a service sees the retirer's address and not the caller's.
@@ -23,8 +26,12 @@
 - A freeze is only noticed if it makes a check late, so one that's shorter than `check_every` may count as watched.
 - Days are in UTC. A weekly habit is three visits in a row within a day of one weekday. A monthly habit is two in a row within three days of one date, apart from visits in a weekly run. A visit that was due while the retirer wasn't watching doesn't break the row.
 - A quarterly, half-yearly or yearly habit is two visits in a row within seven days of one date, apart from visits in a weekly run and those that a shorter habit explains. A habit explains a visit in its row if the caller also came for the one before it or the one after. A month that's too short uses its last day.
+- Visits that are only in a row because those between them weren't watched aren't explained by the shorter habit, so their caller gets the longer habits as well. A monthly caller whose only two visits are on either side of a two-month outage is taken for a quarterly one too, until it calls the next month.
 - An earlier build's history gains the longer habits when it's read, which can take a verdict back. Its weekly and monthly habits stay as they were.
 - A declared caller that has never called is counted as if it last called just before the earliest day that counts. One that has is counted from its last call, whichever habit that was for.
+- A caller that's declared after users were forgotten may have been one of them. So until it calls, it's counted from the latest call of any user that was forgotten while it wasn't declared, if that's later.
+- At each check of `run`, a user who was last seen more than `forget_after` ago is forgotten, unless it's declared, or is a regular caller that hasn't missed enough visits by today's config. Nothing brings it back, so a stricter config or a new port doesn't make the service wait for it again.
+- Forgetting goes by the clock and the history. A date that's wrongly set forward forgets users early, and so does putting right one that was set back when they last called. A call that a crash lost doesn't count, but a caller's first of the day is saved at once.
 - Two declared callers may have one name. An IPv4 address and its `::ffff:` form are one address.
 - A day counts toward missed visits once it's over, if it was watched without a break, or `allowed_gap` is above `"0s"` and the day's unwatched time adds up to no more than that. A gap begins when the retirer is told to stop, or else at the last check before it, which after a crash is the last saved one. It's split at midnight. Habits are found as if `allowed_gap` were `"0s"`.
 - No gap is allowed on a day when the date was set back, by either the old date or the new. Nor is one on a day that an earlier build made checks on, or on the day of the last check before a new port. A date that's set back while the retirer is down is only noticed if it's then before the gap began.
