@@ -76,6 +76,20 @@ Allowance is FromText {
   fn read(text: Str) -> Allowance? { Allowance { gap: try Gap.of(try time.parse_duration(text)) } }
 }
 
+// How long a user is remembered, such as "90d". The key isn't an optional, because a null would
+// look like "for ever", and yet leave the common setting in force.
+type Retention { length: Length? = none }
+
+Retention is Shown {
+  fn text(self) -> Text { @length.map(length => time.format_duration(length)) else "" }
+}
+
+Retention is FromText {
+  misfit = "must be a length of time above zero, such as 90d"
+
+  fn read(text: Str) -> Retention? { Retention { length: (try Period.read(text)).length } }
+}
+
 // A network such as "10.0.9.0/24", or a single address.
 type Checker { network: addr.Net }
 
@@ -101,6 +115,7 @@ data PolicyEntry {
   trials: Count?,
   missed_visits: Count?,
   allowed_gap: Allowance?,
+  forget_after: Retention = Retention {},
 }
 
 fn PolicyEntry.over(self, base: Policy) -> Policy {
@@ -112,6 +127,7 @@ fn PolicyEntry.over(self, base: Policy) -> Policy {
     trials: @trials else base.trials,
     missed_visits: @missed_visits else base.missed_visits,
     allowed_gap: @allowed_gap?.gap else base.allowed_gap,
+    forget_after: @forget_after.length else base.forget_after,
   }
 }
 

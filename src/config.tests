@@ -20,7 +20,7 @@ fn networks(text: Str) -> List<addr.Net> {
 
 const every_setting = `"policy": { "health_checkers": ["10.0.9.0/24"], "quiet_period": "1h",`
   + ` "first_trial": "2h", "between_trials": "3h", "trials": 4, "missed_visits": 5,`
-  + ` "allowed_gap": "6m" },`
+  + ` "allowed_gap": "6m", "forget_after": "90d" },`
 
 fn as_every_setting_says() -> Policy {
   Policy {
@@ -31,6 +31,7 @@ fn as_every_setting_says() -> Policy {
     trials: 4,
     missed_visits: 5,
     allowed_gap: 6m,
+    forget_after: 24h * 90,
   }
 }
 
@@ -43,6 +44,7 @@ test "the defaults are those in the README" {
     trials: 3,
     missed_visits: 3,
     allowed_gap: 0s,
+    forget_after: none,
   }
 }
 
@@ -63,6 +65,12 @@ test "a service's policy overrides the common one, but adds to its health checke
 test "a service's allowed gap can be anything from 0s to 1h, whatever the common one is" {
   (text, gap) = each(("0s", 0s), ("1ms", 1ms), ("60m", 1h), ("1h", 1h))
   expect policy_of(every_setting, `"policy": { "allowed_gap": "` + text + `" },`).allowed_gap == gap
+}
+
+test "a service can forget its users sooner or later than the others" {
+  (text, length) = each(("1ms", 1ms), ("12h", 12h), ("400d", 24h * 400))
+  own = `"policy": { "forget_after": "` + text + `" },`
+  expect policy_of(every_setting, own).forget_after == length
 }
 
 // Each row has the ways to write one host.

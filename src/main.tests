@@ -77,6 +77,24 @@ test "allowing 0s for a gap doesn't allow it for the quiet period" {
   expect refusal(`"1m"`, `"0s", "allowed_gap": "10m"`).contains("quiet_period")
 }
 
+test "a forget_after that isn't a length of time above zero is refused by name" {
+  key = `"forget_after": ` + each(`"0s"`, `"-1s"`, `"soon"`, `""`, `"90"`, "90", "false", "null")
+  (from, to) =
+    each((`"trials": 2`, `"trials": 2, ` + key), (`"stop"`, `"policy": { ` + key + ` }, "stop"`))
+  expect refusal(from, to).contains("forget_after")
+}
+
+test "a report can be made with forget_after, before anything has been watched" {
+  config = brisk
+    .replace(`"trials": 2`, `"trials": 2, "forget_after": "90d"`)
+    .replace(`"stop"`, `"policy": { "forget_after": "12h" }, "stop"`)
+    .replace(`"services": [`, second_service("web", 8091, 9001))
+  scenarios.run(main, autostart: false, files: [("c.json", config), ("data/keep", "")], () => {
+    expect run_command("report --config c.json --data data").stdout
+      == "Ready for removal: none\n\nweb: not watched yet\n\npayroll: not watched yet\n"
+  })
+}
+
 fn refusal_of_callers(callers: Str) -> Text {
   refusal(`"stop"`, `"callers": [` + callers + `], "stop"`)
 }

@@ -17,6 +17,7 @@ pub data Policy {
   trials: Count = 3,
   missed_visits: Count = 3,
   allowed_gap: Gap = 0s,
+  forget_after: Length? = none,
   declared: Map<addr.Addr, Declaration> = Map(),  // in the config's order
 }
 
