@@ -24,11 +24,12 @@ pub type History {
 }
   claim every method { can_follow(old @progress.phase, @progress.phase) }
 
-  // The verdict rests on the callers, so none is ever forgotten, and only a call changes its calls.
-  claim every method {
+  // The verdict rests on the callers, so only `forget` drops one, and only a call changes its
+  // calls.
+  claim every method except [forget] {
     every address, _ in old @callers { @callers.has(address) }
   }
-  claim every method except [see, add_call, pass_time, apply, catch_up] {
+  claim every method except [see, add_call, pass_time, apply, catch_up, forget] {
     identical(@callers, old @callers)
   }
 
@@ -274,6 +275,24 @@ pub fn History.pass_time(edit self, check: Check, connected: [Addr], policy: Pol
   } else if @progress.is_on_extra_trial(policy) and @are_regulars_gone(policy) {
     @progress.retire_early(policy)
   }
+}
+
+// Forgets the users who had left long ago at the last check.
+pub fn History.forget(edit self, policy: Policy) {
+  forget_after = policy.forget_after else return
+  now = @last_check else return
+  counted = @counted_days(policy)
+  leavers = Set.of(@callers.filter_map((address, known) => {
+    has_left = now - known.last_seen > forget_after
+      and not known.is_health_checker
+      and not policy.declared.has(address)
+      // Without a regular caller that's still expected, the verdict would come too soon.
+      and not @expectation(address, policy, counted).is_expected(counted)
+    if has_left { address } else { none }
+  }))
+
+  if leavers.is_empty() { return }
+  @callers.retain((address, _) => not leavers.has(address))
 }
 
 // The gap that a restart leaves begins here, and not at the check before. That time earns nothing

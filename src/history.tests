@@ -41,11 +41,16 @@ fn Story.call(edit self, from: Addr) {
   @obey()
 }
 
+fn Story.check(edit self, check: Check, connected: [Addr] = []) {
+  @history.pass_time(check, connected, @policy)
+  @history.forget(@policy)
+}
+
 fn Story.watch(edit self, days: Int, connected: [Addr] = []) {
   for _ in 0..days {
     @today += 1
     check = Check { now: noon(@today), watched: 24h, unbroken_since: @unbroken_since }
-    @history.pass_time(check, connected, @policy)
+    @check(check, connected)
     @obey()
   }
 }
@@ -54,7 +59,7 @@ fn Story.look_away(edit self, days: Int) {
   @today += days
   @unbroken_since = noon(@today)
   check = Check { now: noon(@today), watched: 0s, unbroken_since: @unbroken_since }
-  @history.pass_time(check, [], @policy)
+  @check(check)
   @obey()
 }
 
@@ -62,7 +67,7 @@ fn Story.look_away(edit self, days: Int) {
 fn Story.watch_with_gap(edit self, gap: Duration) {
   @today += 1
   check = Check { now: noon(@today) - gap, watched: 24h - gap, unbroken_since: @unbroken_since }
-  @history.pass_time(check, [], @policy)
+  @check(check)
   @look_away(0)
 }
 
@@ -482,5 +487,83 @@ test "if nobody calls, no verdict comes before the reported day, and nobody is e
     })
 
     expect story.today >= reported or not story.is_unused()
+  }
+}
+
+fn Story.knows(self, caller: Addr) -> Bool { @history.callers.has(caller) }
+
+test "a user is forgotten once it's been away for more than forget_after, watched or not" {
+  var story = Story.new()
+  forget_after = each(72h - 1us, 72h, 24h * 1_000_000_000)
+  story.policy.forget_after = forget_after
+  story.call(user())
+  if each(true, false) { story.watch(3) } else { story.look_away(3) }
+  expect story.knows(user()) == (forget_after >= 72h)
+}
+
+test "a user whose last call is dated in the future isn't forgotten" {
+  var story = Story.new()
+  story.policy.forget_after = 1h
+  story.call(user())
+  story.look_away(-400)
+  expect story.knows(user())
+}
+
+test "health checkers, declared callers and connected users are kept, in their order" {
+  var story = Story.new()
+  story.policy.forget_after = 1us
+  story.declare([])
+  (laptop, desk) = (address("10.0.0.8"), address("10.0.0.9"))
+  for caller in [laptop, monitor(), user(), desk] { story.call(caller) }
+  story.watch(5, [desk])
+  expect story.history.callers.keys() == [monitor(), user(), desk]
+}
+
+test "a regular caller outlasts forget_after until it has missed its visits" {
+  var story = after_weekly_calls(user())
+  story.policy.forget_after = 24h
+  story.watch(22)
+  expect story.missed_visits() == 2 and not story.is_unused()
+  story.watch(1)
+  expect story.is_unused() and not story.knows(user())
+}
+
+test "a regular caller isn't forgotten in an absence, or by a date that's far in the future" {
+  var story = after_weekly_calls(user())
+  story.policy.forget_after = 24h
+  story.look_away(each(70, 36_500))
+  expect story.missed_visits() == 0
+}
+
+test "a yearly job that has been learned keeps its service, though users are forgotten in 90 days" {
+  var story = Story.new()
+  story.call(user())
+  story.watch(365)
+  story.call(user())
+  story.policy.forget_after = 24h * 90
+  story.watch(365)
+  expect not story.is_unused() and story.history.callers[user()].calls == 2
+}
+
+test "forgetting makes no difference to the quiet time, the trials or the verdict of past calls" (
+  steps: Steps,
+  later: List<Event>,
+  days: Days,
+) {
+  var keeping = after_weekly_calls(user())
+  for step in steps { keeping.follow(step) }
+  var forgetting = copy keeping
+  forgetting.policy.forget_after = 24h * days
+  for event in later + [:watch(12), :watch(12), :watch(12)] {
+    step: Step = match event {
+      :watch(length) => :watch(length)
+      :look_away(length) => :look_away(length)
+    }
+
+    keeping.follow(step)
+    forgetting.follow(step)
+    expect forgetting.history.progress == keeping.history.progress
+    expect forgetting.is_unused() == keeping.is_unused()
+    expect forgetting.reported_day() == keeping.reported_day()
   }
 }

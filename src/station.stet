@@ -51,7 +51,7 @@ pub type State {
     identical(@history, old @history)
   }
 
-  claim every method {
+  claim every method except [pass_time] {
     every address, _ in old @history.callers { @history.callers.has(address) }
   }
 
@@ -113,6 +113,7 @@ fn State.pass_time(edit self, check: Check) {
 
   phase = @history.progress.phase
   @history.pass_time(check, @connections.values(), @policy)
+  @history.forget(@policy)
   if @history.progress.phase != phase { @request_save() }
 }
 
