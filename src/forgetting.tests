@@ -50,14 +50,14 @@ test "only run forgets, at its first check, and removing the setting brings nobo
     send_sigterm()
     wait(1h)
     write_file("retirer.json", forgetting_after("30m"))
-    expect report().contains("10.0.0.2")
+    expect report().contains("10.0.0.2") and not report().contains("Forgotten")
     start([])
     wait(500ms)
     expect saved_calls("desk") == 0
 
     write_file("retirer.json", brisk)
     start([])
-    expect not report().contains("10.0.0.2")
+    expect not report().contains("10.0.0.2") and report().contains("  Forgotten callers: 1\n")
   })
 }
 
@@ -76,5 +76,40 @@ test "a declared caller or a health checker is never forgotten" {
     for machine in ["desk", "monitor"] { expect call(machine) == "hello" }
     wait(30s)
     expect report().contains("  help-desk (10.0.0.2)      1  ") and saved_calls("monitor") == 1
+  })
+}
+
+test "the report counts each time that a user was forgotten, across restarts" {
+  play(forgetting_after("1s"), () => {
+    wait(15s)
+    expect report().ends_with("  No user has called\n  Health checkers, not counted: 127.0.0.1\n")
+    for total in 1..=2 {
+      expect call("desk") == "hello"
+      wait(15s)
+      expect report().ends_with(
+        "(2 needed)\n  Forgotten callers: {total}\n  Health checkers, not counted: 127.0.0.1\n"
+      )
+      start([])
+    }
+  })
+}
+
+test "the forgotten callers' line comes below the table and the wait for a verdict" {
+  callers = `"callers": [{ "name": "tax", "address": "10.2.0.14", "due": ["yearly Jan 20"] }],`
+  play(forgetting_after("1s").replace(`"stop"`, callers + `"stop"`), () => {
+    expect call("desk") == "hello"
+    wait(30s)
+    expect report() == """
+      Ready for removal: none
+
+      payroll: running
+        As of 2027-03-01 09:00 UTC: quiet for 23s (1m needed), 0 trials passed (2 needed)
+        Caller           Calls  First seen  Last seen  Habit                     Missed visits
+        tax (10.2.0.14)      0  -           never      declared yearly (Jan 20)  0 of 3
+        No verdict before 2030-01-28, waiting for tax (10.2.0.14)
+        Forgotten callers: 1
+        Health checkers, not counted: 127.0.0.1
+
+      """
   })
 }

@@ -4,6 +4,7 @@ import bytes { Bytes }
 import ./caller { Caller }
 import ./coverage { Coverage }
 import ./expectation { Expectation }
+import ./forgotten { Forgotten }
 import ./habits
 import ./policy { Policy }
 import ./progress { Progress }
@@ -20,6 +21,7 @@ pub type History {
   pub readonly last_check: Moment? = none,
   pub readonly ports: Set<Text> = Set(),  // where the retirer has been listening
   pub readonly coverage: Coverage = Coverage.new(),
+  pub readonly forgotten: Forgotten = Forgotten.new(),
   has_longer_habits: Bool = false,  // Earlier builds didn't look for them.
 }
   claim every method { can_follow(old @progress.phase, @progress.phase) }
@@ -292,6 +294,7 @@ pub fn History.forget(edit self, policy: Policy) {
   }))
 
   if leavers.is_empty() { return }
+  @forgotten.add(leavers.size)
   @callers.retain((address, _) => not leavers.has(address))
 }
 

@@ -452,10 +452,11 @@ test "a declaration never delays a trial, and without missed visits never hasten
   }
 }
 
-fn Story.reported_day(self) -> Day? {
-  text = report.write([Subject { name: "a", policy: @policy, history: @history, is_watched: true }])
-  day((try text.cut_text("No verdict before ").1)[..10])
+fn Story.report(self) -> Text {
+  report.write([Subject { name: "a", policy: @policy, history: @history, is_watched: true }])
 }
+
+fn Story.reported_day(self) -> Day? { day((try @report().cut_text("No verdict before ").1)[..10]) }
 
 test "if nobody calls, no verdict comes before the reported day, and nobody is expected on it" (
   steps: Steps,
@@ -566,4 +567,25 @@ test "forgetting makes no difference to the quiet time, the trials or the verdic
     expect forgetting.is_unused() == keeping.is_unused()
     expect forgetting.reported_day() == keeping.reported_day()
   }
+}
+
+test "many users are forgotten at one check, and a new port doesn't reset their count" {
+  var story = Story.new()
+  story.policy.forget_after = 1h
+  for index in 0..1204 { story.call(address("10.1.{index / 256}.{index % 256}")) }
+  story.watch(1)
+  story.history.listen_at(Set.of([":80"]))
+  expect story.report().ends_with("(2 needed)\n  Forgotten callers: 1,204\n")
+}
+
+test "an earlier build's history is cleared out too" {
+  var story = Story.new()
+  story.history = bytes.try_decode<History>(codec.from_hex(earlier_history) else panic("not hex"))
+    else panic("it can't be decoded")
+  story.today = day("2027-02-15")
+  story.policy.forget_after = 24h * 7
+  story.look_away(0)
+  expect story.knows(user()) and story.history.forgotten.count == 0
+  story.watch(9)
+  expect not story.knows(user()) and story.history.forgotten.count == 1
 }

@@ -82,11 +82,18 @@ fn Subject.details(self) -> Text {
   text.add(
     " {progress.trials_passed.with_noun("trial", "trials")} passed ({@policy.trials} needed)\n"
   )
-  text.add(if users.is_empty() { "No user has called\n" } else { @table(users) })
+  forgotten = @history.forgotten.count
+  if not users.is_empty() {
+    text.add(@table(users))
+  } else if forgotten == 0 {
+    text.add("No user has called\n")
+  }
+
   if @longest_wait(users) is some((day, address)) {
     text.add("No verdict before {time.Date.from_day_number(day)}, waiting for {@label(address)}\n")
   }
 
+  if forgotten > 0 { text.add("Forgotten callers: {forgotten.with_commas()}\n") }
   checkers = @history.callers.filter_map((address, known) => {
     if known.is_health_checker { "{address}" } else { none }
   })
