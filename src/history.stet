@@ -284,17 +284,18 @@ pub fn History.forget(edit self, policy: Policy) {
   forget_after = policy.forget_after else return
   now = @last_check else return
   counted = @counted_days(policy)
-  leavers = Set.of(@callers.filter_map((address, known) => {
+  var leavers = Map<Addr, Day>()
+  for address, known in @callers {
     has_left = now - known.last_seen > forget_after
       and not known.is_health_checker
       and not policy.declared.has(address)
       // Without a regular caller that's still expected, the verdict would come too soon.
       and not @expectation(address, policy, counted).is_expected(counted)
-    if has_left { address } else { none }
-  }))
+    if has_left { leavers[address] = day_of(known.last_seen) }
+  }
 
-  if leavers.is_empty() { return }
-  @forgotten.add(leavers.size)
+  last_call = leavers.values().max() else return
+  @forgotten.add(leavers.size, last_call, policy.declared.keys())
   @callers.retain((address, _) => not leavers.has(address))
 }
 
@@ -312,15 +313,19 @@ pub fn History.end_watch(edit self, check: Check) {
 pub fn History.today(self) -> Day { day_of(@last_check else Moment.epoch()) }
 
 // A caller that has never called is taken to have called just before the earliest day that counts.
+// But one that was declared late may have called, and been forgotten.
 fn History.last_call(self, address: Addr, counted: WatchedDays) -> Int {
   claim if @callers.get(address) is some(known) {
     result == day_of(known.last_seen)
   } else {
-    every day in counted.days { result < day }
+    forgotten_call = @forgotten.last_call_of(address)
+    (forgotten_call is none or forgotten_call is some(latest) and result >= latest)
+      and (forgotten_call == result or every day in counted.days { result < day })
   }
 
   if @callers.get(address) is some(known) { return day_of(known.last_seen) }
-  (counted.days.keys().min() else @today()) - 1
+  before_watching = (counted.days.keys().min() else @today()) - 1
+  max(before_watching, @forgotten.last_call_of(address) else before_watching)
 }
 
 pub fn History.expectation(

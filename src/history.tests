@@ -589,3 +589,70 @@ test "an earlier build's history is cleared out too" {
   story.watch(9)
   expect not story.knows(user()) and story.history.forgotten.count == 1
 }
+
+fn Story.call_on(edit self, date: Str, from: Addr) {
+  @watch(day(date) - @today)
+  @call(from)
+}
+
+test "a job that's declared after it was forgotten hasn't missed the visit that it came for" {
+  var story = Story.new()
+  story.policy.forget_after = 24h * 90
+  story.call_on("2027-01-20", user())
+  story.watch(100)
+  expect story.is_unused() and not story.knows(user())
+  story.declare(["yearly Jan 20"], 1)
+  expect story.missed_visits() == 0 and story.history.progress.phase is :starting
+  story.watch(day("2028-01-27") - story.today)
+  expect story.missed_visits() == 0 and not story.is_unused()
+
+  // Its visit is missed on the 28th, when the service happens to be between two trials.
+  expect story.history.progress.phase is :running
+  expect story.reported_day() == day("2028-01-28") and story.date_of_verdict() == "2028-01-29"
+}
+
+test "users that are forgotten after a caller was declared take none of its missed visits away" {
+  var story = Story.new()
+  story.policy.forget_after = 24h
+  laptop = address("10.0.0.8")
+  was_one_forgotten_before = each(false, true)
+  if was_one_forgotten_before { story.call_on("2027-01-25", laptop) }
+  story.watch(5)
+  story.declare(["monthly 20"])
+  for date in ["2027-02-25", "2027-04-01"] { story.call_on(date, laptop) }
+  story.watch(5)
+  expect not story.knows(laptop)
+  expect story.missed_visits() == if was_one_forgotten_before { 2 } else { 3 }
+}
+
+test "a caller that's no longer declared is forgotten like any other, address and all" {
+  var story = Story.new()
+  story.policy.forget_after = 24h
+  story.declare([])
+  for caller in [user(), address("10.0.0.8")] { story.call(caller) }
+  story.watch(2)
+  as_saved = user().bytes().reversed()
+  expect bytes.encode(story.history).contains(as_saved)
+  story.policy.declared.clear()
+  story.watch(1)
+  expect not bytes.encode(story.history).contains(as_saved)
+}
+
+test "however late a caller is declared, forgetting never makes it miss more of its visits" (
+  before: Steps,
+  after: Steps,
+  days: Days,
+) {
+  var keeping = Story.new(), forgetting = Story.new()
+  forgetting.policy.forget_after = 24h * days
+  for index, step in before + [:restart] + after {
+    keeping.follow(step)
+    forgetting.follow(step)
+    if index < before.size { continue }
+    keeping.declare(["weekly Mon"])
+    forgetting.declare(["weekly Mon"])
+    expect forgetting.last_call() >= keeping.last_call()
+  }
+}
+
+fn Story.last_call(self) -> Int { @history.last_call(user(), @history.counted_days(@policy)) }
