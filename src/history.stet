@@ -35,6 +35,8 @@ pub type History {
     identical(@callers, old @callers)
   }
 
+  claim every method except [forget] { identical(@forgotten, old @forgotten) }
+
   // Only a check earns anything, asks for a stop or retires the service.
   claim every method except [pass_time] { @last_check == old @last_check }
   claim every method except [pass_time, listen_at] { identical(@watched, old @watched) }
@@ -279,24 +281,100 @@ pub fn History.pass_time(edit self, check: Check, connected: [Addr], policy: Pol
   }
 }
 
+// Whether the last check found a user away for too long, with nothing else to keep it.
+pub spec fn History.may_forget(self, address: Addr, known: Caller, policy: Policy) -> Bool {
+  policy.forget_after is some(length)
+    and @last_check is some(checked)
+    and checked - known.last_seen > length
+    and not known.is_health_checker
+    and not policy.declared.has(address)
+    and every habit in known.habits {
+      habit.missed_since(day_of(known.last_seen), @counted_days(policy)) >= policy.missed_visits
+    }
+}
+
 // Forgets the users who had left long ago at the last check.
 pub fn History.forget(edit self, policy: Policy) {
-  forget_after = policy.forget_after else return
-  now = @last_check else return
-  counted = @counted_days(policy)
-  var leavers = Map<Addr, Day>()
-  for address, known in @callers {
-    has_left = now - known.last_seen > forget_after
-      and not known.is_health_checker
-      and not policy.declared.has(address)
-      // Without a regular caller that's still expected, the verdict would come too soon.
-      and not @expectation(address, policy, counted).is_expected(counted)
-    if has_left { leavers[address] = day_of(known.last_seen) }
+  claim every address, was in old @callers {
+    @callers.has(address) == not (old self).may_forget(address, was, policy)
   }
 
-  last_call = leavers.values().max() else return
-  @forgotten.add(leavers.size, last_call, policy.declared.keys())
+  claim every address, known in @callers {
+    (old @callers).get(address) is some(was) and identical(known, was)
+  }
+
+  claim @forgotten.count + @callers.size == old @forgotten.count + old @callers.size
+
+  // Forgetting earns the service nothing, and costs it nothing.
+  claim @progress == old @progress
+  claim @is_unused(policy) == (old self).is_unused(policy)
+
+  // A forgotten call can't turn into a missed visit, even if its caller is declared later.
+  claim every address, was in old @callers {
+    @callers.has(address) or @forgotten.allows_for(address, day_of(was.last_seen))
+  }
+
+  claim @forgotten.follows(old @forgotten)
+
+  if policy.forget_after is none { return }
+  counted = @counted_days(policy)
+  var leavers = Set<Addr>()
+  var latest: Day? = none
+  for address, known in @callers {
+    invariant every other in leavers { @callers.has(other) }
+    invariant every other, was in @callers {
+      leavers.has(other) == (not _rest.has(other) and @may_forget(other, was, policy))
+    }
+
+    invariant every other, was in @callers {
+      if leavers.has(other) { latest is some(day) and day >= day_of(was.last_seen) }
+    }
+
+    if not @has_left(address, known, policy, counted) { continue }
+    leavers.add(address)
+    day = day_of(known.last_seen)
+    latest = max(day, latest else day)
+  }
+
+  last_call = latest else return
+  known_before = @callers.size
   @callers.retain((address, _) => not leavers.has(address))
+  prove every address, _ in old @callers { @callers.has(address) == not leavers.has(address) }
+  @forgotten.add(known_before - @callers.size, last_call, policy.declared.keys())
+  prove identical(@counted_days(policy), counted)
+  prove every address, _ in policy.declared { not leavers.has(address) }
+  prove every address, _ in policy.declared {
+    @callers.get(address)?.last_seen == (old @callers).get(address)?.last_seen
+  }
+
+  prove every address, _ in policy.declared {
+    @forgotten.last_call_of(address) == (old @forgotten).last_call_of(address)
+  }
+
+  prove every address, _ in policy.declared {
+    @last_call(address, counted) == (old self).last_call(address, counted)
+  }
+}
+
+fn History.has_left(
+  self,
+  address: Addr,
+  known: Caller,
+  policy: Policy,
+  counted: WatchedDays,
+) -> Bool {
+  proved require identical(counted, @counted_days(policy))
+  proved require @callers.get(address) is some(kept) and identical(kept, known)
+
+  claim result == @may_forget(address, known, policy)
+
+  forget_after = policy.forget_after else return false
+  now = @last_check else return false
+  now - known.last_seen > forget_after
+    and not known.is_health_checker
+    and not policy.declared.has(address)
+    // Without a regular caller that's still expected, the verdict would come too soon.
+    and not @expectation(address, policy, counted).is_expected(counted)
 }
 
 // The gap that a restart leaves begins here, and not at the check before. That time earns nothing

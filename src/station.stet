@@ -111,6 +111,16 @@ fn State.pass_time(edit self, check: Check) {
     @policy.is_health_checker(address) or has_started_over(old @history.progress, @history.progress)
   }
 
+  // A user that's connected, or was seen within `forget_after`, keeps all of its calls.
+  claim every _, address in @connections { @history.callers.has(address) }
+  claim every address, was in old @history.callers {
+    if @history.callers.get(address) is some(known) {
+      known.calls >= was.calls and known.first_seen == was.first_seen
+    } else {
+      @policy.forget_after is some(length) and check.now - was.last_seen > length
+    }
+  }
+
   phase = @history.progress.phase
   @history.pass_time(check, @connections.values(), @policy)
   @history.forget(@policy)
