@@ -107,13 +107,14 @@ def service_at(host, name):
 
 
 @contextlib.contextmanager
-def retirer(quiet_period, between_trials="500ms", other_services=(), log=None):
+def retirer(quiet_period, between_trials="500ms", other_services=(), log=None, **more_policy):
     policy = {
         "health_checkers": [MONITOR],
         "quiet_period": quiet_period,
         "first_trial": "1s",
         "between_trials": between_trials,
         "trials": 2,
+        **more_policy,
     }
     services = [*other_services, service_at("127.0.0.1", "payroll")]
     with open("retirer.json", "w") as file:
@@ -298,6 +299,15 @@ def test_a_rename_is_refused_among_odd_leftovers():
     assert report() == "Ready for removal: none\n\nwages: not watched yet\n"
 
 
+def test_many_callers_are_forgotten():
+    """The history is the one with 10,000 callers, and two more from the other tests."""
+    assert os.path.getsize("data/payroll.history") > 100_000
+    with retirer("1h", forget_after="1ms"):
+        last_lines = f"\n  Forgotten callers: 10,002\n  Health checkers, not counted: {MONITOR}\n"
+        wait_until(lambda: report().endswith("(2 needed)" + last_lines))
+        assert os.path.getsize("data/payroll.history") < 1000
+
+
 def main():
     _, most_files = resource.getrlimit(resource.RLIMIT_NOFILE)
     resource.setrlimit(resource.RLIMIT_NOFILE, (min(most_files, 16384), most_files))
@@ -315,6 +325,7 @@ def main():
             test_many_callers()
         test_many_declared_callers()
         test_a_rename_is_refused_among_odd_leftovers()
+        test_many_callers_are_forgotten()
     finally:
         subprocess.run(STOP, shell=True)
 
