@@ -2,7 +2,7 @@
 
 ## Open questions
 - **May a regular caller outlast `forget_after`?** For now it does, until it has missed its visits. The ticket only spares declared callers and health checkers, but forgetting one that's still expected would break rule 5: with `"90d"`, a live yearly job's service would be declared unused. The price is that such an address stays on disk for longer, and for good if its visits are never watched.
-- **Should a caller with no habit yet be kept for long enough to show one?** For now it isn't, as the ticket says. So with `"90d"`, a quarterly job is usually forgotten just before its second visit, and is never learned. It has to be declared.
+- **Should a caller with no habit yet be kept for long enough to show one?** For now it isn't, as the ticket says. So with `"90d"`, a quarterly job is usually forgotten just before its second visit, and is never learned. It has to be declared. And a forgotten caller that comes back is learned afresh, so its due day may be found a little later than if a declaration had kept its old visits. Rule 9 is taken to compare verdicts on the same visits.
 
 ## Rules that must always hold
 1. Time when the retirer wasn't watching never counts as quiet or as part of a trial. A visit never counts as missed if any of its days had more unwatched time than today's config allows.
@@ -49,6 +49,7 @@
 - A service starts over if the config gives it a new port to listen on, or no longer lists one of its past callers as a health checker. After a new port, its regular callers have to miss their visits anew.
 - A stricter config takes a verdict back if it asks for more trials, more missed visits, a declared visit that hasn't been missed enough, a lower `allowed_gap` than its missed visits need, more quiet time than the service has had, or a `first_trial` that's longer than its last trial. More quiet time also breaks off a trial. Either way the service is started, and keeps its quiet time and the trials that it has passed.
 - A user's call is saved before it's relayed, if it ends a quiet spell or is that caller's first of the day. A slow disk holds it up for a second at most. Other changes reach the report within 12 checks.
+- `"forget_after": null` is a config mistake. A service can't turn the common setting off, but it can give a very long one.
 - A config is refused if two services have one backend, or the retirer would relay to itself. It knows `localhost` and the spellings of an address, but not what other names stand for, or this machine's other addresses.
 - In looking for a rename, listen addresses are compared in the same way, and `":80"` shares an address with `"10.0.0.5:80"`. A leftover history that can't be read is ignored.
 - If nothing reads the log, its lines are dropped and calls go on. The commands write to the same place, so one that prints may then time out.

@@ -57,6 +57,7 @@ A service's `policy` overrides the common one, except that its health checkers a
 | `trials` | `3` | The fewest trials that it has to pass |
 | `missed_visits` | `3` | How many expected visits each regular caller has to miss |
 | `allowed_gap` | `"0s"` | How much of a day may go unwatched, in all, for it to count toward missed visits. At most `"1h"`. With `"0s"`, any break spoils the day |
+| `forget_after` | never | How long after it was last seen a user is forgotten, such as `"90d"`. It has to be above zero |
 
 | At the top | Default | Meaning |
 |-|-|-|
@@ -72,11 +73,15 @@ A service's `policy` overrides the common one, except that its health checkers a
 | `due` | none | Habits that add to the learned ones, such as `"weekly Mon"`, `"monthly 15"`, `"quarterly Apr 5"`, `"half-yearly Jan 5"` and `"yearly Jan 20"`. A short month uses its last day |
 | `missed_visits` | the policy's | How many visits it has to miss, of each of its habits, learned or declared |
 
-A caller with `due` is waited for even if it has never called, so by default a yearly one holds up the verdict for up to three years. Declarations apply to past days, and take back a verdict that no longer holds. They never delay a trial, and removing one leaves what was learned.
+A caller with `due` is waited for even if it has never called, so by default a yearly one holds up the verdict for up to three years. Declarations apply to past days, and take back a verdict that no longer holds. But a caller that's declared after users were forgotten may have been one of them, so it misses no visits from before their last call. They never delay a trial, and removing one leaves what was learned.
 
 A visit is only missed if all the days on which it might have come count: 3 for a weekly habit, 7 for a monthly one, and 15 for a longer one. So on a machine that restarts every week, a service with a monthly caller is never declared unused, unless `allowed_gap` covers the restart. The report then says why: `0 of 3 (4 not watched)` means that 4 visits have been due since its last call, on days that didn't all count. The setting covers crashes, freezes and failing saves too, but a gap is never quiet time or trial time. It applies to past days as well, so lowering it can take a verdict back. A freeze or a failing save is measured from check to check, and a crash from the last saved check, which can be 12 checks earlier. So keep `check_every` well below `allowed_gap`.
 
 **A caller who only ever comes during an allowed gap will be written off.** If a job calls at 03:00 on Sundays, and that's when the retirer restarts, its visits count as missed.
+
+With `forget_after`, each check of `run` forgets the users who were last seen longer ago than that, by the clock, whether or not the time was watched. An open connection counts as being seen. A forgotten user has no row in the report, and its address leaves the history at the next save, though not any log that you've kept. If it calls again, it's a new caller. The report gives the total so far, as in `Forgotten callers: 1,204`, and a user who's forgotten twice counts twice. Existing histories are cleared out at their first check with the setting, and removing it brings nobody back. Declared callers and health checkers are always kept. **A regular caller is kept until it has missed its visits,** however long that takes, since the verdict depends on it.
+
+**A job that calls less often than `forget_after` is never learned,** because each visit is forgotten before the next. `"90d"` is too short for a quarterly job, so declare it, or use `"110d"`, or `"390d"` for a yearly one.
 
 `":8443"` is every IPv4 address. If the service has IPv6 callers too, listen at `"[::]:8443"`.
 
@@ -84,7 +89,7 @@ A visit is only missed if all the days on which it might have come count: 3 for 
 
 To rename a service, stop the retirer, and rename its `NAME.history` in the data folder too. If you forget, `run` refuses to start, and names the file. It does so when a service has no history, and one of its listen addresses is in the history of a name that's no longer in the config. If the service isn't the same one, start it and remove that file. If you swap or reuse names, `run` starts, and only warns in its log. It can't tell if you change a service's name and all of its listen addresses at once.
 
-Habits are worked out again at each caller's first visit of the day, which takes about 0.8 ms for a daily caller. So if some 2,500 addresses hold connections open over midnight, the next checks are late, and the day may not count as watched for any service. While a service is on a trial that only its callers make necessary, each check looks at their missed visits, which holds up relaying for 30 to 60 ms if there are 10,000 daily callers and three years of history.
+Habits are worked out again at each caller's first visit of the day, which takes about 0.8 ms for a daily caller. So if some 2,500 addresses hold connections open over midnight, the next checks are late, and the day may not count as watched for any service. While a service is on a trial that only its callers make necessary, each check looks at their missed visits, which holds up relaying for 30 to 60 ms if there are 10,000 daily callers and three years of history. Each check also looks at the regular callers that have outlasted `forget_after`, which takes up to 80 ms for 10,000 weekly ones whose visits went unwatched for three years.
 
 The exit code is 2 for a mistake in the arguments or the config, and 1 for any other failure. NOTES.md has the finer rules, and the open questions.
 
@@ -111,7 +116,13 @@ Each proof is about one call of a function, or about every method of a service's
 **Users and health checkers**
 - Every connection that's answered is noted before the service is contacted, and stays on the list of open ones until it's reported to have ended.
 - A user's call, open connection or hanging up sets the quiet time and the trials back to nothing, and marks a stopped service to be started. A health checker's changes none of those, even if the service refuses it.
-- The history never drops a caller. Only a caller's own connections change what's known of its calls, and its latest 128 days with a call are kept. Its habits are only ever replaced by those found in these days, or joined by the longer ones that an earlier build didn't look for. Finding them is only tested.
+- The history only drops a caller by forgetting it. Only a caller's own connections change what's known of its calls, and its latest 128 days with a call are kept. Its habits are only ever replaced by those found in these days, or joined by the longer ones that an earlier build didn't look for. Finding them is only tested.
+
+**Forgetting**
+- A caller is forgotten exactly when its recorded last sighting is more than `forget_after` before the last check, it's neither declared nor marked as a health checker, and it has missed enough visits of every habit that was found. The total goes up by one for each, and nothing else changes it. That each check does this, and that `report` doesn't, is only tested.
+- A check never forgets a user that's connected, or was recorded as seen within `forget_after`, and takes none of its calls away.
+- Forgetting changes nothing about the other callers, the quiet time, the trials, or whether the service is unused by that config.
+- If a forgotten user is declared later, its visits are counted from no earlier than its last call. That its address is gone from the saved file is only tested.
 
 **Trials**
 - A check marks a running service to be stopped exactly when no user is connected, its quiet period is over, and it has run quietly for `between_trials`.
@@ -131,7 +142,7 @@ Each proof is about one call of a function, or about every method of a service's
 
 ## What's only tested
 
-Besides the above: that a waiting user is let through once the service is up, that a start is retried, that a connection ends when a side has gone, that no time counts while saves fail, reading the config, writing and reading the saved history, counting the visits that weren't watched, that no verdict comes before the reported day, and wording the report. The tests run the real program on a simulated machine, through months of calls, crashes, power cuts, full disks and changes of date, and through generated stories that mix calls, outages and changes of date. test/run.py uses real sockets and commands, with broken uploads, every way to end a connection, a log that nobody reads, a 256 MB stream, 10,000 callers and 20,000 declared ones.
+Besides the above: that a waiting user is let through once the service is up, that a start is retried, that a connection ends when a side has gone, that no time counts while saves fail, reading the config, writing and reading the saved history, counting the visits that weren't watched, that no verdict comes before the reported day, and wording the report. The tests run the real program on a simulated machine, through months of calls, crashes, power cuts, full disks and changes of date, and through generated stories that mix calls, outages and changes of date. test/run.py uses real sockets and commands, with broken uploads, every way to end a connection, a log that nobody reads, a 256 MB stream, 10,000 callers, who are then forgotten, and 20,000 declared ones.
 
 The config and a saved history are checked when they're read. Indexes and arithmetic that the compiler can't prove safe are checked as the program runs, and nothing proves that it never panics.
 
@@ -139,7 +150,7 @@ The config and a saved history are checked when they're read. Indexes and arithm
 
 | In src/ | What it has |
 |-|-|
-| watch, coverage, habits, caller, expectation, policy, progress, history | The rules, which use no ports |
+| watch, coverage, habits, caller, expectation, forgotten, policy, progress, history | The rules, which use no ports |
 | rules | The terms that the claims are written in |
 | daemon, station | Each service's tasks, and the state that they share |
 | door, relay | Answering and relaying calls |
