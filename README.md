@@ -105,40 +105,45 @@ The exit code is 2 for a mistake in the arguments or the config, and 1 for any o
 
 ## What's proved
 
-Each proof is about one call of a function, or about every method of a service's history. That the tasks make those calls when they should, and what happens across a crash, is only tested.
+Each proof is about one step, such as a check, a call or a stop. That the retirer takes each step when it should, and what happens across a crash, is only tested.
 
 **Which time counts**
-- A check counts no time if it's over 2 seconds late, or the two clocks disagree by more than that. Quiet time and trial time grow only at a check, and by no more than it counted.
-- A day counts as unbroken only if one watch began before it and lasted beyond it. Any other day counts toward missed visits exactly when today's `allowed_gap` is above `"0s"`, the time that was recorded for the day falls short of 24 hours by no more than that, and the day is over and not in doubt.
-- A check, or the end of a run, records no more for a day than the part of its watched time that fell on that day. If it finds the date set back, the days at both ends are in doubt from then on. That it records all of that time is only tested.
-- After a check, only the days before its date count, whatever was done to the date. A new port has them all forgotten.
+- A check counts no time if it's over 2 seconds late, or the date has moved by over 2 seconds more or less than the time that passed. Quiet time and trial time grow only at a check, and by no more than it counted.
+- A day counts as unbroken only if the retirer watched without a break from before it began until after it ended. Any other day counts toward missed visits exactly when it's over, its record isn't in doubt, and its unwatched time is within today's `allowed_gap`, which has to be above `"0s"`.
+- A day is never credited with more time than was watched on it. That it gets all of that time is only tested. If the date is found to be set back, the records of both the old day and the new are in doubt from then on.
+- After a check, only the days before its date count, whatever was done to the date. Once a service is given a new port, none of the earlier days count.
 
 **Users and health checkers**
-- Every connection that's answered is noted before the service is contacted, and stays on the list of open ones until it's reported to have ended.
+- Every connection that's answered is noted before the service is contacted, and counts as open until it's reported to have ended.
 - A user's call, open connection or hanging up sets the quiet time and the trials back to nothing, and marks a stopped service to be started. A health checker's changes none of those, even if the service refuses it.
-- The history only drops a caller by forgetting it. Only a caller's own connections change what's known of its calls, and its latest 128 days with a call are kept. Its habits are only ever replaced by those found in these days, or joined by the longer ones that an earlier build didn't look for. Finding them is only tested.
+- Until a caller is forgotten, only its own connections change what's known of its calls, and its latest 128 days with a call are kept. Its learned habits only change by looking at those days again. Finding the habits is only tested.
 
 **Forgetting**
-- A caller is forgotten exactly when its recorded last sighting is more than `forget_after` before the last check, it's neither declared nor marked as a health checker, and it has missed enough visits of every habit that was found. The total goes up by one for each, and nothing else changes it. That each check does this, and that `report` doesn't, is only tested.
-- A check never forgets a user that's connected, or was recorded as seen within `forget_after`, and takes none of its calls away.
-- Forgetting changes nothing about the other callers, the quiet time, the trials, or whether the service is unused by that config.
-- If a forgotten user is declared later, its visits are counted from no earlier than its last call. That its address is gone from the saved file is only tested.
+- A caller is forgotten exactly when the history last saw it more than `forget_after` before the check, it's neither declared nor a health checker, and it has missed enough visits of every learned habit. The total goes up by one for each, and nothing else changes it. That each check forgets, that `report` doesn't, and that the address leaves the saved file are only tested.
+- A check never forgets a user that's connected, or that the history saw within `forget_after`, and takes none of its calls away. But a user can be forgotten early if a crash lost its latest call, or the date is wrong.
+- Forgetting leaves the other callers' calls and habits, the quiet time, the trials and the verdict as they were at that moment. **It can still change a later verdict,** since a forgotten call can't be part of a habit, and a stricter config doesn't wait for a forgotten caller.
+- If a forgotten user is declared later, no visit from before its last call counts as missed.
 
 **Trials**
 - A check marks a running service to be stopped exactly when no user is connected, its quiet period is over, and it has run quietly for `between_trials`.
-- Once a history has been brought into line with the config, its service is only marked as stopped if its quiet period is over by that config, and every check keeps it so.
-- A trial begins exactly when a service that's so marked is reported stopped. That's only reported once the stop command has succeeded and the ports were found silent. Trying all of the ports is only tested.
-- A stop that was given up on stays in doubt until a later one succeeds or the ports are found silent.
-- The stop command is only run after the mark was found to be saved and still in force. Only a finished save counts, and only for what was in it.
-- A trial is passed exactly when it has lasted for the first trial's length, and twice as long as the last one. A service is retired at the first check at which it's stopped for a trial and the rest of the verdict holds, and at no other. An unfinished trial isn't counted as passed.
+- A service only stays marked as stopped if its quiet period is over by today's config, even if it was stopped under another.
+- The stop command is only run once the decision to stop has been saved, and was found to still hold. Only a finished save counts, and only for what was in it.
+- A trial only begins once the stop command has succeeded and the ports were found closed. It then does begin, if the service is still marked to be stopped. That all of the ports are tried is only tested.
+- If a stop is given up on, the retirer remembers that it may yet take effect, until a later one succeeds or the ports are found closed.
+- A trial is passed exactly when it has lasted for at least `first_trial`, and at least twice as long as the one before. An unfinished trial isn't counted as passed.
+- A service is declared unused at the first check at which it's stopped for a trial and meets the conditions below, and at no other.
 - No service is watched, stopped or started until the check for renamed services has passed. What that check finds is only tested.
 
 **The verdict**
-- The services that are ready for removal are exactly those that aren't marked NOT BEING WATCHED, were left stopped after enough quiet time and enough trials, the last no shorter than `first_trial`, and whose users have missed enough visits of every habit that was found or declared, even those that have never called. Enough is the caller's own `missed_visits`, or else the policy's. A visit is missed only if the caller hasn't called since, and each day that it could have come on counts. The days on which a visit is due, and when a service is marked, are only tested.
-- If a verdict holds with a declaration that has no `missed_visits`, it holds for the same history without it. That the trials are the same either way is only tested.
+- A service is ready for removal exactly when it was declared unused, isn't marked NOT BEING WATCHED, and still meets these conditions by today's config. When it gets that mark is only tested.
+  - It has had enough quiet time, and passed enough trials, the last no shorter than `first_trial`.
+  - Every user that it hasn't forgotten, and every declared caller, even one that has never called, has missed enough visits of each of its habits. Enough is the caller's own `missed_visits`, or else the policy's.
+- A visit is missed only if the caller hasn't called since, and each day that it could have come on counts. The days on which a visit is due are only tested.
+- For the same history, a declaration with no `missed_visits` can only hold a verdict back. That the trials are the same either way is only tested.
 
 **Relaying**
-- Before anything is relayed to either side, its connection is set to be reset when it closes. One side is only told that the other has finished if it has, and every write to that side succeeded. That the bytes are the same is only tested.
+- So that a broken connection can't look finished, each one is set to end in a reset before anything is relayed to it. One side is only told that the other has finished if it has, and every write to that side succeeded.
+- That the bytes arrive unchanged is only tested, and isn't true of TCP urgent data, which FTP and Telnet use. It loses a byte (see REVIEWS.md).
 
 ## What's only tested
 
